@@ -40,13 +40,13 @@ pub spec fn casts(pile: Pile, views: Views) -> Bool {
     }
 }
 
-// Returns the sum of `amount(row, file)` over all of a floor's squares.
-pub spec fn floor_sum(floor: Floor, amount: fn(Int, Int) -> Int) -> Int {
-  range_list(0, floor.depth).sum(row => range_list(0, floor.width).sum(file => amount(row, file)))
+// Returns the sum of `amount(row, file)` over the first `depth` rows of a floor.
+pub spec fn grid_sum(depth: Int, width: Int, amount: fn(Int, Int) -> Int) -> Int {
+  range_list(0, depth).sum(row => range_list(0, width).sum(file => amount(row, file)))
 }
 
 pub spec fn crates_in(pile: Pile) -> Int {
-  floor_sum(pile.floor, (row, file) => pile.heights[row][file])
+  grid_sum(pile.floor.depth, pile.floor.width, (row, file) => pile.heights[row][file])
 }
 
 pub fn Pile.crate_count(self) -> Int {
