@@ -1,0 +1,107 @@
+// The pile with the fewest crates that casts three views.
+//
+// It has one crate on each covered square, and a peak in each row and file. Crates are saved
+// wherever one column is the peak of both, so we pair as many rows with files as we can. Taking the
+// first pairs that fit isn't enough, because gaps in the top view rule some pairs out.
+import ./bounds { Lines, can_share_peak, crates_needed }
+import ./piles { Height, Pile, Views, casts, crates_in }
+
+// For each file, the row that it shares its peak with.
+type Partners = List<Int?>
+
+// The views have to be those of some pile.
+pub fn smallest_pile(views: Views) -> Pile {
+  claim casts(result, views)
+  claim every other: Pile {
+    if casts(other, views) { crates_in(result) <= crates_in(other) }
+  }
+
+  partners = pair_lines(views)
+  pile = stack_peaks(views, partners)
+
+  // The claims rest on these two checks, so the search itself needs no proof.
+  if pile.views() != views { panic("the smallest pile doesn't cast its views") }
+  if crates_needed(views, unshared_lines(views, partners)) != pile.crate_count() {
+    panic("the smallest pile couldn't be shown to be the smallest")
+  }
+
+  pile
+}
+
+// Returns a maximum matching, by Kuhn's algorithm.
+fn pair_lines(views: Views) -> Partners {
+  var partners: Partners = List.filled(views.floor.width, none)
+  for row in 0..views.floor.depth {
+    var tried = Set<Int>()
+    _ = find_partner(views, row, edit partners, edit tried)
+  }
+
+  partners
+}
+
+// Pairs the row with a file that hasn't been tried, moving other rows to new files if that helps.
+// If it can't, it leaves `partners` alone and returns false.
+fn find_partner(views: Views, row: Int, edit partners: Partners, edit tried: Set<Int>) -> Bool {
+  for file in 0..views.floor.width {
+    if tried.has(file) or not can_share_peak(views, row, file) { continue }
+    tried.add(file)
+    if partners[file] is some(rival) and not find_partner(views, rival, edit partners, edit tried) {
+      continue
+    }
+
+    partners[file] = row
+    return true
+  }
+
+  false
+}
+
+// Puts a peak where each pair crosses, and each other line's peak wherever it fits.
+fn stack_peaks(views: Views, partners: Partners) -> Pile {
+  var heights = views.top.map(row => row.map(is_covered => Height(if is_covered { 1 } else { 0 })))
+  for row, height in views.side {
+    if height == 0 { continue }
+    file = partners.find(row) else hiding_place(views.top[row], views.front, height)
+    heights[row][file] = height
+  }
+
+  for file, height in views.front {
+    if height == 0 or partners[file] is not none { continue }
+    row = hiding_place(views.top.map(squares => squares[file]), views.side, height)
+    heights[row][file] = height
+  }
+
+  Pile { floor: views.floor, heights }
+}
+
+// Returns a covered square along a line where a peak wouldn't stick out of the outline across it.
+fn hiding_place(covered: [Bool], across: [Height], peak: Height) -> Int {
+  for at, is_covered in covered {
+    if is_covered and across[at] >= peak { return at }
+  }
+
+  panic("no pile has these views")
+}
+
+// Picks one line for each peak, so that no two can share one. By König's theorem, we can take the
+// files that no unpaired row competes for, and all the rows but those files' partners.
+fn unshared_lines(views: Views, take partners: Partners) -> Lines {
+  var contested = Set<Int>(), lines = Lines { rows: Set(), files: Set() }
+  for row in 0..views.floor.depth {
+    if partners.has(row) { continue }
+    lines.rows.add(row)
+
+    // No more pairs can be made, so this only marks the files that it tries.
+    _ = find_partner(views, row, edit partners, edit contested)
+  }
+
+  for file, partner in partners {
+    if contested.has(file) {
+      lines.rows.add(partner else panic("a free file would have made another pair"))
+    } else {
+      lines.files.add(file)
+    }
+  }
+
+  lines
+}
