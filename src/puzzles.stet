@@ -1,0 +1,108 @@
+// Solved puzzles, and sets of them that are made from a seed.
+import random
+import ./fewest { smallest_pile }
+import ./most { largest_pile }
+import ./piles { Floor, Height, Pile, Views, casts, crates_in, max_height, max_span }
+
+pub type Puzzle { pub readonly views: Views, pub readonly fewest: Pile, pub readonly most: Pile }
+  claim casts(@fewest, @views) and casts(@most, @views)
+  // A student can't build a pile that fits the views and is outside the key's range.
+  claim every pile: Pile {
+    if casts(pile, @views) { crates_in(@fewest) <= crates_in(pile) <= crates_in(@most) }
+  }
+
+// Returns the puzzle that this pile's views pose.
+pub fn Puzzle.new(pile: Pile) -> Puzzle {
+  claim casts(pile, result.views)
+
+  views = pile.views()
+  Puzzle { views, fewest: smallest_pile(views), most: largest_pile(views) }
+}
+
+// If the floor or the pile were just 1 in any direction, only one pile would fit the views.
+pub type Squares = Int where 2 <= it <= max_span
+pub type Layers = Int where 2 <= it <= max_height
+
+// Everything that decides which puzzles a set has.
+pub data Recipe { width: Squares, depth: Squares, height: Layers, seed: u64 }
+
+// The recipe's size ran out of new puzzles after this many.
+pub data TooFew { found: Int }
+
+// We take it that no new puzzles are left after this many piles in a row have given none.
+const max_misses = 20_000
+
+// Returns `count` different puzzles. A larger count gives the same ones first.
+pub fn make_set(recipe: Recipe, count: Int) -> List<Puzzle> {
+  require count >= 0
+  claim if succeeds { result.size == count }
+
+  var rng = random.new(recipe.seed), set = List<Puzzle>(), seen = Set<Views>(), misses = 0
+  while set.size < count {
+    if misses == max_misses { fail TooFew { found: set.size } }
+    puzzle = Puzzle(random_pile(recipe, edit rng))
+    if seen.has(puzzle.views) or not is_worth_asking(puzzle, recipe) {
+      misses += 1
+      continue
+    }
+
+    misses = 0
+    seen.add(puzzle.views)
+    set.push(puzzle)
+  }
+
+  set
+}
+
+// A puzzle has to be as tall as was asked for, with answers that are further apart on a larger
+// floor.
+fn is_worth_asking(puzzle: Puzzle, recipe: Recipe) -> Bool {
+  spread = puzzle.most.crate_count() - puzzle.fewest.crate_count()
+  puzzle.views.front.has(recipe.height) and spread >= min(recipe.width, recipe.depth) - 1
+}
+
+// Gives each line a ceiling of its own. Without those, nearly every line of a large floor would
+// have a column of full height, and the outlines would be plain rectangles.
+fn random_pile(recipe: Recipe, edit rng: random.Rng) -> Pile {
+  floor = Floor { width: recipe.width, depth: recipe.depth }
+  covered = random_footprint(floor, edit rng)
+  row_ceilings = random_ceilings(floor.depth, recipe.height, edit rng)
+  file_ceilings = random_ceilings(floor.width, recipe.height, edit rng)
+
+  var heights = List.filled(floor.depth, List.filled(floor.width, Height(0)))
+  for (row, file) in covered {
+    ceiling = min(row_ceilings[row], file_ceilings[file])
+    heights[row][file] = if rng.chance(0.6) { ceiling } else { rng.between(1, ceiling) }
+  }
+
+  Pile { floor, heights }
+}
+
+fn random_ceilings(lines: Int, height: Layers, edit rng: random.Rng) -> List<Int> {
+  var ceilings = List<Int>()
+  for _ in 0..lines { ceilings.push(rng.between(1, height)) }
+  ceilings[rng.below(lines)] = height
+  ceilings
+}
+
+// Grows one patch of squares, as (row, file), until it reaches all four edges of the floor and
+// covers at least three fifths of it.
+fn random_footprint(floor: Floor, edit rng: random.Rng) -> List<(Int, Int)> {
+  area = floor.width * floor.depth
+  least_size = rng.between((area * 3).ceil_div(5), area - area / 8)
+
+  var patch = List<(Int, Int)>(), rows = Set<Int>(), files = Set<Int>()
+  var fringe: List<(Int, Int)> = [(rng.below(floor.depth), rng.below(floor.width))]
+  while patch.size < least_size or rows.size < floor.depth or files.size < floor.width {
+    (row, file) = fringe.swap_remove(rng.below(fringe.size))
+    patch.push((row, file))
+    rows.add(row)
+    files.add(file)
+    for next in [(row - 1, file), (row + 1, file), (row, file - 1), (row, file + 1)] {
+      is_on_floor = 0 <= next.0 < floor.depth and 0 <= next.1 < floor.width
+      if is_on_floor and not patch.has(next) { fringe.push_unique(next) }
+    }
+  }
+
+  patch
+}
