@@ -1,0 +1,78 @@
+// Which column tops show in an isometric drawing from each corner of the floor.
+import ./piles { Floor, Pile }
+
+// `turns` is how many quarter turns bring the corner to the front right. The two edges are those
+// that meet there, as they appear in the drawing. Ties go to the corner that's listed first.
+pub table Corner | turns: Int | left_edge: Str | right_edge: Str | label: Str {
+  front_right    | 0          | "front"        | "right"         | "front right"
+  front_left     | 1          | "left"         | "front"         | "front left"
+  back_right     | 3          | "right"        | "back"          | "back right"
+  back_left      | 2          | "back"         | "left"          | "back left"
+}
+
+// How many column tops don't show at all, and how many show by half.
+pub data Obstruction { hidden: Int, half_hidden: Int }
+
+pub fn best_corner(pile: Pile) -> Corner {
+  spec chosen = obstruction(pile, result)
+  claim every corner: Corner { chosen.hidden <= obstruction(pile, corner).hidden }
+  claim every corner: Corner {
+    if obstruction(pile, corner).hidden == chosen.hidden {
+      chosen.half_hidden <= obstruction(pile, corner).half_hidden
+    }
+  }
+
+  Corner.all.min_by(corner => {
+    found = obstruction(pile, corner)
+    (found.hidden, found.half_hidden)
+  }) else panic("a floor has corners")
+}
+
+pub fn obstruction(pile: Pile, corner: Corner) -> Obstruction {
+  facing = turned(pile, corner)
+  var found = Obstruction { hidden: 0, half_hidden: 0 }
+  for row, heights in facing.heights {
+    for file, height in heights {
+      if height == 0 { continue }
+      halves = hidden_halves(facing, row, file)
+      if halves == 2 { found.hidden += 1 } else if halves == 1 { found.half_hidden += 1 }
+    }
+  }
+
+  found
+}
+
+// Returns the pile, turned so that this corner is at the front right.
+pub fn turned(pile: Pile, corner: Corner) -> Pile {
+  var facing = pile
+  for _ in 0..corner.turns { facing = quarter_turn(facing) }
+  facing
+}
+
+// Turns the pile anticlockwise, as seen from above.
+fn quarter_turn(pile: Pile) -> Pile {
+  floor = Floor { width: pile.floor.depth, depth: pile.floor.width }
+  heights = List.filled_by(floor.depth, row => {
+    List.filled_by(floor.width, file => pile.heights[floor.width - 1 - file][row])
+  })
+
+  Pile { floor, heights }
+}
+
+// From the front right, a line of sight rises by one crate for each diagonal step toward the eye.
+// The columns on that diagonal can cover both halves of a top, and those beside it one half.
+fn hidden_halves(pile: Pile, row: Int, file: Int) -> Int {
+  var is_left_hidden = false, is_right_hidden = false
+  for step in 1..=row + 1 {
+    level = pile.heights[row][file] + step
+    if reaches(pile, row - step, file + step, level) { return 2 }
+    if reaches(pile, row - step, file + step - 1, level) { is_left_hidden = true }
+    if reaches(pile, row - step + 1, file + step, level) { is_right_hidden = true }
+  }
+
+  [is_left_hidden, is_right_hidden].count(is_hidden => is_hidden)
+}
+
+fn reaches(pile: Pile, row: Int, file: Int, level: Int) -> Bool {
+  0 <= row < pile.floor.depth and 0 <= file < pile.floor.width and pile.heights[row][file] >= level
+}
