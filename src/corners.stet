@@ -61,7 +61,7 @@ fn quarter_turn(pile: Pile) -> Pile {
 
 // From the front right, a line of sight rises by one crate for each diagonal step toward the eye.
 // The columns on that diagonal can cover both halves of a top, and those beside it one half.
-fn hidden_halves(pile: Pile, row: Int, file: Int) -> Int {
+pub fn hidden_halves(pile: Pile, row: Int, file: Int) -> Int {
   var is_left_hidden = false, is_right_hidden = false
   for step in 1..=row + 1 {
     level = pile.heights[row][file] + step

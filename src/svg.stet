@@ -47,15 +47,26 @@ pub fn line(from: Point, to: Point, stroke: Str, thickness: F64) -> Html {
     """
 }
 
-pub data Lettering { size: F64, anchor: Anchor = :middle, fill: Str = ink, is_bold: Bool = false }
+pub data Lettering {
+  size: F64,
+  anchor: Anchor = :middle,
+  fill: Str = ink,
+  is_bold: Bool = false,
+  degrees: Int = 0,  // clockwise
+}
 
 // `at` is on the baseline.
 pub fn text(at: Point, words: Str, style: Lettering) -> Html {
   weight = if style.is_bold { "bold" } else { "normal" }
   """
-    <text x="{mm(at.x)}" y="{mm(at.y)}" font-size="{mm(style.size)}" font-weight="{weight}" text-anchor="{style.anchor.name}" fill="{style.fill}">{words}</text>
+    <text x="{mm(at.x)}" y="{mm(at.y)}" transform="rotate({style.degrees} {mm(at.x)} {mm(at.y)})" font-size="{mm(style.size)}" font-weight="{weight}" text-anchor="{style.anchor.name}" fill="{style.fill}">{words}</text>
 
     """
+}
+
+// Not every viewer has `dominant-baseline`, so this lowers the baseline by half a digit's height.
+pub fn centered_text(center: Point, words: Str, style: Lettering) -> Html {
+  text(Point { x: center.x, y: center.y + style.size * 0.36 }, words, style)
 }
 
 pub fn group(name: Str, parts: [Html]) -> Html { "<g class='{name}'>\n{parts}</g>\n" }
