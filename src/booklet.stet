@@ -1,4 +1,5 @@
 // Splits a set of puzzles into pages, and names their files.
+import ./key
 import ./puzzles { Puzzle, Recipe }
 import ./sheet
 import ./svg { puzzles_per_page }
@@ -14,5 +15,6 @@ pub fn each_page<E>(recipe: Recipe, set: [Puzzle], save: fn(Str, Str) fails E) {
     footer = "Size {size} · seed {recipe.seed} · page {number}"
     views = on_page.map(puzzle => puzzle.views)
     save("{stem}-sheet-{number}.svg", sheet.page(views, first_puzzle, footer))
+    save("{stem}-key-{number}.svg", key.page(on_page, first_puzzle, footer))
   }
 }

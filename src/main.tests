@@ -1,6 +1,8 @@
 // These tests run the real main on a simulated machine.
 import server/scenarios { CommandResult, check_concurrent, read_file, run_command }
+import ./key
 import ./reading { groups }
+import ./sheet
 
 fn with_tool(scene: fn()) {
   scenarios.run(main, autostart: false, files: [("notes.txt", "mine")], scene)
@@ -10,11 +12,28 @@ fn saved(path: Str) -> Text { read_file(path) else panic("{path} wasn't saved") 
 
 test "it saves four puzzles to a page, and lists the pages" with scenarios {
   with_tool(() => {
-    expect run_command("out --seed 7 --count 5")
-      == CommandResult { stdout: "4x3x4-seed7-sheet-1.svg\n4x3x4-seed7-sheet-2.svg\n" }
+    expect run_command("out --seed 7 --count 5") == CommandResult {
+      stdout: ["sheet-1", "key-1", "sheet-2", "key-2"]
+        .map(page => "4x3x4-seed7-{page}.svg\n")
+        .join(""),
+    }
+
     expect groups(saved("out/4x3x4-seed7-sheet-1.svg"), "view").size == 4 * 3
     expect groups(saved("out/4x3x4-seed7-sheet-2.svg"), "view").size == 3
     expect saved("out/4x3x4-seed7-sheet-2.svg").contains(">Size 4x3x4 · seed 7 · page 2<")
+  })
+}
+
+test "each page of the key answers the same page of the sheet" with scenarios {
+  set = puzzles.make_set(Recipe { width: 4, depth: 3, height: 4, seed: 7 }, 6)
+  with_tool(() => {
+    _ = run_command("out --seed 7 --count 6")
+    for (number, from, to) in [(1, 0, 4), (2, 4, 6)] {
+      footer = "Size 4x3x4 · seed 7 · page {number}"
+      views = set[from..to].map(puzzle => puzzle.views)
+      expect saved("out/4x3x4-seed7-sheet-{number}.svg") == sheet.page(views, from + 1, footer)
+      expect saved("out/4x3x4-seed7-key-{number}.svg") == key.page(set[from..to], from + 1, footer)
+    }
   })
 }
 

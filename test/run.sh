@@ -9,3 +9,4 @@ set -eu
 ls large | sort > saved
 sort listed | diff - saved
 test "$(grep -c sheet saved)" = 50
+test "$(grep -c key saved)" = 50

@@ -1,0 +1,119 @@
+// The tutor's pages, which show each puzzle's two extreme piles beside their floor plans.
+import markup
+import ./corners { Corner, best_corner, obstruction }
+import ./isometric
+import ./piles { Pile }
+import ./puzzles { Puzzle }
+import ./svg { Heading, Lettering, Point }
+
+// The drawing and the plan both lie between these lines of a band.
+const figure_top = 10.0
+const figure_bottom = 52.5
+const drawing_width = 46.0
+const plan_size = 30.0
+const largest_square = 7.0
+
+pub fn page(set: [Puzzle], first_number: Int, footer: Str) -> Text {
+  heading = Heading {
+    title: "Count the Stacked Crates",
+    aside: "Answer key",
+    instructions: [
+      "A floor plan gives each column’s height. The numbers below it are the front view, and those beside it the side view.",
+      "Its arrow shows where the pile is seen from. A student may find a different pile with just as few crates.",
+    ],
+    footer,
+  }
+
+  svg.page(heading, first_number, set.map(puzzle => band(puzzle)))
+}
+
+fn band(puzzle: Puzzle) -> Html {
+  "{answer("Fewest", puzzle.fewest, 20.0)}{answer("Most", puzzle.most, 110.0)}"
+}
+
+fn answer(title: Str, pile: Pile, left: F64) -> Html {
+  corner = best_corner(pile)
+  drawing_center = left + drawing_width / 2.0
+  plan_center = left + 65.0
+  note = Lettering { size: 2.8, fill: svg.soft_ink }
+  caption = svg.group("caption", [
+    svg.text(Point { x: left + 43.0, y: 7.0 }, "{title}: {pile.crate_count()} crates", Lettering {
+      size: 4.2,
+      is_bold: true,
+    }),
+    svg.text(Point { x: drawing_center, y: 58.5 }, viewpoint(pile, corner), note),
+    svg.text(Point { x: plan_center, y: 58.5 }, "floor plan", note),
+  ])
+
+  base = Point { x: drawing_center, y: figure_bottom }
+  drawing = isometric.draw(pile, corner, base, drawing_width, figure_bottom - figure_top)
+  plan = floor_plan(pile, corner, Point { x: plan_center, y: (figure_top + figure_bottom) / 2.0 })
+  "{caption}{drawing}{plan}"
+}
+
+// Warns of hidden tops, so that nobody takes the drawing to disagree with the plan.
+fn viewpoint(pile: Pile, corner: Corner) -> Text {
+  hidden = obstruction(pile, corner).hidden
+  if hidden == 0 { return "from the {corner.label}" }
+  "from the {corner.label}, {hidden.with_noun("top", "tops")} hidden"
+}
+
+// The front is at the bottom, as in the sheet's top view, whichever corner the drawing is from.
+fn floor_plan(pile: Pile, corner: Corner, center: Point) -> Html {
+  unit = min(largest_square, plan_size / F64(max(pile.floor.width, pile.floor.depth)))
+  half_width = unit * F64(pile.floor.width) / 2.0
+  half_depth = unit * F64(pile.floor.depth) / 2.0
+  left = center.x - half_width
+  front = center.y + half_depth
+
+  var blanks = List<Html>(), columns = List<Html>()
+  for row, heights in pile.heights {
+    for file, height in heights {
+      top_left = Point { x: left + unit * F64(file), y: front - unit * F64(row + 1) }
+      color = isometric.height_color(height)
+      if height == 0 {
+        blanks.push(svg.rectangle(top_left, unit, unit, color, svg.faint_ink))
+        continue
+      }
+
+      middle = Point { x: top_left.x + unit / 2.0, y: top_left.y + unit / 2.0 }
+      columns.push(svg.rectangle(top_left, unit, unit, color, svg.ink))
+      columns.push(svg.centered_text(middle, "{height}", Lettering { size: min(4.0, unit * 0.72) }))
+    }
+  }
+
+  views = pile.views()
+  note = Lettering { size: 2.8, fill: svg.soft_ink }
+  var margins = List<Html>()
+  for file, height in views.front {
+    at = Point { x: left + unit * (F64(file) + 0.5), y: front + 2.4 }
+    margins.push(svg.centered_text(at, "{height}", note))
+  }
+
+  for row, height in views.side {
+    at = Point { x: center.x + half_width + 2.2, y: front - unit * (F64(row) + 0.5) }
+    margins.push(svg.centered_text(at, "{height}", note))
+  }
+
+  margins.push(svg.centered_text(Point { x: center.x, y: front + 5.8 }, "front", note))
+
+  eye = arrow(corner, center, half_width, half_depth)
+  "{svg.group("plan", blanks + columns)}{svg.group("margins", margins)}{eye}"
+}
+
+// Points at the plan's corner from outside it, tip first.
+fn arrow(corner: Corner, center: Point, half_width: F64, half_depth: F64) -> Html {
+  (rightward, downward) = match corner {
+    :front_right => (1.0, 1.0)
+    :front_left => (-1.0, 1.0)
+    :back_right => (1.0, -1.0)
+    :back_left => (-1.0, -1.0)
+  }
+
+  points = [(1.0, 1.0), (4.6, 2.3), (3.2, 3.2), (2.3, 4.6)].map(((x, y)) => Point {
+    x: center.x + rightward * (half_width + x),
+    y: center.y + downward * (half_depth + y),
+  })
+
+  svg.group("arrow", [svg.polygon(points, "#b8402a", "#b8402a")])
+}
