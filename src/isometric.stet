@@ -124,6 +124,7 @@ fn column(facing: Pile, row: Int, file: Int, camera: Camera) -> List<Html> {
   }
 
   parts.push(svg.polygon(camera.tile(row, file, height), height_color(height), crate_edge))
+  parts.append(contour(facing, row, file, camera))
 
   // Half a digit could be misread.
   if hidden_halves(facing, row, file) == 0 {
@@ -132,4 +133,27 @@ fn column(facing: Pile, row: Int, file: Int, camera: Camera) -> List<Html> {
   }
 
   parts
+}
+
+// Draws the column's far edges heavily wherever it stands clear of what's behind it. Otherwise a
+// near column would seem to touch a distant one that happens to line up with it.
+fn contour(facing: Pile, row: Int, file: Int, camera: Camera) -> List<Html> {
+  height = facing.heights[row][file]
+  to_left = if file > 0 { facing.heights[row][file - 1] } else { 0 }
+  behind = if row + 1 < facing.floor.depth { facing.heights[row + 1][file] } else { 0 }
+
+  var lines = List<Html>()
+  for (neighbor, edge_row, edge_file) in [(to_left, row, file), (behind, row + 1, file + 1)] {
+    if neighbor >= height { continue }
+    path = camera.shape([
+      (edge_row, edge_file, neighbor),
+      (edge_row, edge_file, height),
+      (row + 1, file, height),
+    ])
+    for at in 0..2 {
+      lines.push(svg.line(path[at], path[at + 1], svg.ink, 0.2 + camera.unit * 0.06))
+    }
+  }
+
+  lines
 }

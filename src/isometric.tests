@@ -116,3 +116,9 @@ test "the floor's near edges are named from left to right" {
   edges = Corner.all.map(corner => words(groups(drawing(pile("1"), corner), "floor")[0]).join(" "))
   expect edges == ["front right", "left front", "right back", "back left"]
 }
+
+test "heavy lines part columns of different heights, and not those that are level" {
+  (plan, expected) = each(("1", 4), ("11", 6), ("12", 8), ("21", 6))
+  shapes = groups(drawing(pile(plan), :front_right), "crates")[0]
+  expect shapes.count(shape => shape.starts_with("<line")) == expected
+}
