@@ -17,3 +17,20 @@
    floor plan and count all show the same pile.
 5. No other corner would hide fewer column tops than the one that the key draws from.
 6. The student's sheet gives away nothing but the three views.
+
+## Other rules that a user would notice
+- The side view is from the right, so the front is on its left. Top views and floor plans have the
+  front at the bottom.
+- A pile is one patch of squares joined by their edges, and may have holes. It reaches all four
+  edges of the floor, covers at least three fifths of it, and is exactly as tall as was asked for.
+- The two answers always differ, by at least one less than the floor's shorter side.
+- No two puzzles in a set have the same views, though one may be another turned or mirrored.
+- If 20,000 piles in a row give no new puzzle, the command says how many it found, and saves
+  nothing. Only the smallest sizes run out: 2 by 2 and 2 high has five puzzles.
+- A larger count with the same seed and size begins with the same puzzles.
+- Pages with the same name are replaced, and the folder's other files are left alone. If a save
+  fails, the pages before it stay.
+- The sheet shows its seed, so a student who has this program could make the key.
+- Several piles may have the fewest crates, and the key shows one of them.
+- If corners tie, the key prefers front right, then front left, back right and back left.
+- A drawing's caption says how many tops it hides, and only tops in full view show their height.
