@@ -1,30 +1,13 @@
 import ./piles { Height }
+import ./rays { clear_rays }
 import ./samples { pile, scattered_pile }
 
-// Follows a ray from a point on a column's top to the eye, in tenths of a crate. The odd numbers
-// keep it off the crates' edges.
-fn can_see(subject: Pile, corner: Corner, row: Int, file: Int, x: Int, y: Int) -> Bool {
-  rightward = if corner is :front_right | :back_right { 1 } else { -1 }
-  backward = if corner is :back_left | :back_right { 1 } else { -1 }
-  for distance in 2..100 by 2 {
-    ray_file = (file * 10 + x + rightward * distance).floor_div(10)
-    ray_row = (row * 10 + y + backward * distance).floor_div(10)
-    height = subject.heights.get(ray_row)?.get(ray_file) else return true
-    if height * 10 > subject.heights[row][file] * 10 + distance { return false }
-  }
-
-  true
-}
-
-// Looks at four points on each top, two on either side of each diagonal.
 fn obstruction_by_rays(subject: Pile, corner: Corner) -> Obstruction {
   var found = Obstruction { hidden: 0, half_hidden: 0 }
   for row, heights in subject.heights {
     for file, height in heights {
       if height == 0 { continue }
-      seen = [(3, 5), (7, 5), (5, 3), (5, 7)].count(
-        ((x, y)) => can_see(subject, corner, row, file, x, y)
-      )
+      seen = clear_rays(subject, corner, row, file)
       if seen == 0 { found.hidden += 1 } else if seen < 4 { found.half_hidden += 1 }
     }
   }

@@ -1,6 +1,7 @@
 import ./corners { Obstruction, obstruction }
 import ./piles { Floor }
-import ./reading { attribute, groups, words }
+import ./reading { attribute, digit_center, groups, is_near, number, vertices, words }
+import ./rays { clear_rays }
 import ./samples { pile, scattered_pile }
 
 data Face { points: List<Point>, fill: Text }
@@ -11,15 +12,9 @@ fn drawing(subject: Pile, corner: Corner) -> Text {
 
 // Returns a group's polygons, in the order that they're painted.
 fn faces(picture: Str, name: Str) -> List<Face> {
-  groups(picture, name)[0].filter(shape => shape.starts_with("<polygon")).map(shape => Face {
-    points: attribute(shape, "points").words().map(pair => point(pair)),
-    fill: attribute(shape, "fill"),
-  })
-}
-
-fn point(pair: Str) -> Point {
-  [x, y] = pair.split(',').filter_map(part => part.to_float()) else panic("{pair} isn't a point")
-  Point { x, y }
+  groups(picture, name)[0]
+    .filter(shape => shape.starts_with("<polygon"))
+    .map(shape => Face { points: vertices(shape), fill: attribute(shape, "fill") })
 }
 
 fn Face.is_top(self) -> Bool { @fill != left_face and @fill != right_face }
@@ -68,7 +63,53 @@ test "the drawing hides just the tops that were counted" (
   expect words(groups(picture, "crates")[0]).size == in_full_view
 }
 
-test "each column stands where someone at that corner would see it" (
+// Where someone at a corner would see each point of a pile, given where its floor is drawn.
+data Sight { floor: Floor, rightward: F64, backward: F64, middle: Point, unit: F64 }
+
+fn Sight.new(picture: Str, floor: Floor, corner: Corner) -> Sight {
+  tiles = faces(picture, "floor")
+  Sight {
+    floor,
+    rightward: if corner is :front_right | :back_right { 1.0 } else { -1.0 },
+    backward: if corner is :back_left | :back_right { 1.0 } else { -1.0 },
+    middle: Point {
+      x: tiles.map(tile => tile.center().x).sum() / F64(tiles.size),
+      y: tiles.map(tile => tile.center().y).sum() / F64(tiles.size),
+    },
+    unit: tiles[0].points[1].y - tiles[0].points[3].y,
+  }
+}
+
+fn Sight.spot(self, row: F64, file: F64, level: Int) -> Point {
+  x = file - F64(@floor.width) / 2.0
+  y = row - F64(@floor.depth) / 2.0
+  Point {
+    x: @middle.x + (y * @rightward - x * @backward) * 0.866 * @unit,
+    y: @middle.y + ((x * @rightward + y * @backward) * 0.5 - F64(level)) * @unit,
+  }
+}
+
+// The level square that's this high above a square of the floor.
+fn Sight.tile(self, row: Int, file: Int, level: Int) -> List<Point> {
+  [(0, 0), (0, 1), (1, 0), (1, 1)].map(((y, x)) => @spot(F64(row + y), F64(file + x), level))
+}
+
+// The two sides of a crate that face the eye.
+fn Sight.sides(self, row: Int, file: Int, level: Int) -> List<List<Point>> {
+  near_row = F64(row) + max(@backward, 0.0)
+  near_file = F64(file) + max(@rightward, 0.0)
+  square = [(0, 0), (0, 1), (1, 0), (1, 1)]
+  [
+    square.map(((x, z)) => @spot(near_row, F64(file + x), level + z)),
+    square.map(((y, z)) => @spot(F64(row + y), near_file, level + z)),
+  ]
+}
+
+fn Face.has_corners(self, spots: [Point]) -> Bool {
+  @points.size == spots.size and spots.all(spot => @points.any(point => is_near(point, spot)))
+}
+
+test "each crate and floor square is where someone at that corner would see it" (
   floor: Floor,
   tallest: Height,
   seed: u32,
@@ -76,34 +117,69 @@ test "each column stands where someone at that corner would see it" (
 ) {
   subject = scattered_pile(floor, tallest, seed)
   picture = drawing(subject, corner)
+  sight = Sight(picture, floor, corner)
   tiles = faces(picture, "floor")
   tops = faces(picture, "crates").filter(face => face.is_top())
-  middle_x = tiles.map(tile => tile.center().x).sum() / F64(tiles.size)
-  middle_y = tiles.map(tile => tile.center().y).sum() / F64(tiles.size)
-  unit = tiles[0].points[1].y - tiles[0].points[3].y
+  sides = faces(picture, "crates").filter(face => not face.is_top())
 
-  rightward = if corner is :front_right | :back_right { 1.0 } else { -1.0 }
-  backward = if corner is :back_left | :back_right { 1.0 } else { -1.0 }
   var column_count = 0
   for row, heights in subject.heights {
     for file, height in heights {
+      square = sight.tile(row, file, 0)
+      expect tiles.any(tile => tile.has_corners(square))
       if height == 0 { continue }
       column_count += 1
-      x = F64(file) - F64(floor.width - 1) / 2.0
-      y = F64(row) - F64(floor.depth - 1) / 2.0
-      across = (y * rightward - x * backward) * 0.866
-      down = (x * rightward + y * backward) * 0.5 - F64(height)
-      expect tops.any(top => {
-        top.fill == height_color(height)
-          and (top.center().x - middle_x - across * unit).abs() < unit / 10.0
-          and (top.center().y - middle_y - down * unit).abs() < unit / 10.0
-      })
+      lid = sight.tile(row, file, height)
+      expect tops.any(top => top.fill == height_color(height) and top.has_corners(lid))
+      for level in 0..height {
+        for side in sight.sides(row, file, level) {
+          expect sides.any(face => face.has_corners(side))
+        }
+      }
     }
   }
 
+  expect tiles.size == floor.width * floor.depth
   expect tops.size == column_count
-  expect faces(picture, "crates").count(face => face.fill == left_face) == subject.crate_count()
+  expect sides.count(face => face.fill == left_face) == subject.crate_count()
+  expect sides.count(face => face.fill == right_face) == subject.crate_count()
 }
+
+test "each top in full view has its height in its middle, and there are no other digits" (
+  floor: Floor,
+  tallest: Height,
+  seed: u32,
+  corner: Corner,
+) {
+  subject = scattered_pile(floor, tallest, seed)
+  picture = drawing(subject, corner)
+  sight = Sight(picture, floor, corner)
+  digits = groups(picture, "crates")[0].filter(shape => shape.starts_with("<text"))
+
+  var in_full_view = 0
+  for row, heights in subject.heights {
+    for file, height in heights {
+      if height == 0 or clear_rays(subject, corner, row, file) < 4 { continue }
+      in_full_view += 1
+      middle = sight.spot(F64(row) + 0.5, F64(file) + 0.5, height)
+      expect words(digits.filter(digit => is_near(digit_center(digit), middle))) == ["{height}"]
+    }
+  }
+
+  expect digits.size == in_full_view
+}
+
+test "no digit is painted over" (floor: Floor, tallest: Height, seed: u32, corner: Corner) {
+  var digits = List<Point>()
+  for shape in groups(drawing(scattered_pile(floor, tallest, seed), corner), "crates")[0] {
+    if shape.starts_with("<text") { digits.push(digit_center(shape)) }
+    if not shape.starts_with("<polygon") { continue }
+    face = Face { points: vertices(shape), fill: attribute(shape, "fill") }
+    expect not digits.any(digit => face.covers(digit))
+  }
+}
+
+expect Set.of(List.filled_by(10, height => "{height_color(height)}")).size == 10
 
 test "the largest pile stays in its box" {
   picture = drawing(pile("999999999/".repeat(8) + "999999999"), :front_right)
@@ -115,6 +191,22 @@ test "the largest pile stays in its box" {
 test "the floor's near edges are named from left to right" {
   edges = Corner.all.map(corner => words(groups(drawing(pile("1"), corner), "floor")[0]).join(" "))
   expect edges == ["front right", "left front", "right back", "back left"]
+}
+
+test "each of those names is just below the middle of its edge" {
+  corner = each(Corner.all)
+  picture = drawing(pile("111/111"), corner)
+  sight = Sight(picture, Floor { width: 3, depth: 2 }, corner)
+  for name in groups(picture, "floor")[0].filter(shape => shape.starts_with("<text")) {
+    middle = match words([name])[0] {
+      "front" => sight.spot(0.0, 1.5, 0)
+      "back" => sight.spot(2.0, 1.5, 0)
+      "left" => sight.spot(1.0, 0.0, 0)
+      else => sight.spot(1.0, 3.0, 0)
+    }
+
+    expect (number(name, "x") - middle.x).abs() < 3.0 and 0.0 < number(name, "y") - middle.y < 4.0
+  }
 }
 
 test "heavy lines part columns of different heights, and not those that are level" {

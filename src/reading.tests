@@ -1,4 +1,5 @@
 // Reads a page back, so that tests can check what's really printed. Each shape is on its own line.
+import ./svg { Point }
 
 // Returns the lines of each group with this name. The group mustn't have others inside it.
 pub fn groups(page: Str, name: Str) -> List<List<Text>> {
@@ -35,3 +36,19 @@ pub fn words(shapes: [Text]) -> List<Text> {
 
   found
 }
+
+// Returns a polygon's corners.
+pub fn vertices(polygon: Str) -> List<Point> {
+  attribute(polygon, "points").words().map(pair => {
+    [x, y] = pair.split(',').filter_map(part => part.to_float()) else panic("{pair} isn't a point")
+    Point { x, y }
+  })
+}
+
+// Returns the middle of a centered digit, which is about a third of its size above its baseline.
+pub fn digit_center(text: Str) -> Point {
+  Point { x: number(text, "x"), y: number(text, "y") - number(text, "font-size") / 3.0 }
+}
+
+// Whether two points are the same to a reader, within a fifth of a millimetre.
+pub fn is_near(a: Point, b: Point) -> Bool { (a.x - b.x).abs() < 0.2 and (a.y - b.y).abs() < 0.2 }
