@@ -1,5 +1,8 @@
 import ./puzzles { Recipe, make_set }
-import ./reading { attribute, groups, number, words }
+import ./rays { clear_rays }
+import ./reading {
+  all_words, attribute, bands, digit_center, frame, groups, number, vertices, words,
+}
 import ./samples { pile }
 
 // Reads the digits of a floor plan by where they are, as in "310/021", with the bottom row first.
@@ -66,4 +69,118 @@ test "the arrow is at the corner that the caption names" {
 test "the caption says how many tops are hidden" {
   expect viewpoint(pile("12/11"), :back_left) == "from the back left"
   expect viewpoint(pile("12/11"), :front_right) == "from the front right, 1 top hidden"
+}
+
+// One of a puzzle's two answers, as a reader finds it on the page.
+data Printed {
+  caption: List<Text>,
+  floor: List<Text>,
+  crates: List<Text>,
+  plan: List<Text>,
+  margins: List<Text>,
+  arrow: List<Text>,
+}
+
+// Returns the eight answers on a full page of the key.
+fn printed_answers(recipe: Recipe) -> List<Printed> {
+  printed = page(make_set(recipe, 4), 1, "")
+  [captions, floors, crates, plans, margins, arrows] = [
+    "caption", "floor", "crates", "plan", "margins", "arrow",
+  ].map(name => groups(printed, name)) else panic("there are six names")
+  List.filled_by(8, at => Printed {
+    caption: captions[at],
+    floor: floors[at],
+    crates: crates[at],
+    plan: plans[at],
+    margins: margins[at],
+    arrow: arrows[at],
+  })
+}
+
+fn hidden_by_rays(subject: Pile, corner: Corner) -> Int {
+  var hidden = 0
+  for row, heights in subject.heights {
+    for file, height in heights {
+      if height > 0 and clear_rays(subject, corner, row, file) == 0 { hidden += 1 }
+    }
+  }
+
+  hidden
+}
+
+test "the arrow, the caption and the drawing all have the best corner" (recipe: Recipe) {
+  for printed in printed_answers(recipe) {
+    plan = frame(printed.plan)
+    [tip, .., tail] = vertices(printed.arrow[0]) else panic("an arrow has two ends")
+    (end, y) = if tip.y > plan.bottom { ("front", plan.bottom) } else { ("back", plan.top) }
+    (side, x) = if tip.x > plan.right { ("right", plan.right) } else { ("left", plan.left) }
+    expect (tip.x - x).abs() < 1.5 and (tip.y - y).abs() < 1.5
+    expect (tail.x - x).abs() > (tip.x - x).abs() and (tail.y - y).abs() > (tip.y - y).abs()
+    expect Set.of(words(printed.floor)) == Set<Text>.of([end, side])
+
+    planned = pile(read_plan(printed.plan))
+    corner = Corner.from_name("{end}_{side}") else panic("the arrow is at a corner")
+    hidden = hidden_by_rays(planned, corner)
+    expect Corner.all.all(other => hidden <= hidden_by_rays(planned, other))
+    expect words(printed.caption)[1]
+      == "from the {end} {side}" + match hidden {
+        0 => ""
+        1 => ", 1 top hidden"
+        else => ", {hidden} tops hidden"
+      }
+  }
+}
+
+test "the numbers around a plan are level with the lines that they describe" (recipe: Recipe) {
+  for printed in printed_answers(recipe) {
+    plan = frame(printed.plan)
+    unit = (plan.right - plan.left) / F64(recipe.width)
+    views = pile(read_plan(printed.plan)).views()
+    below = printed.margins.filter(text => digit_center(text).y > plan.bottom)
+    beside = printed.margins.filter(text => digit_center(text).x > plan.right)
+    expect below.size == recipe.width + 1 and beside.size == recipe.depth
+    expect words(below)[recipe.width] == "front"
+
+    for file, height in views.front {
+      expect words(below)[file] == "{height}"
+      expect (digit_center(below[file]).x - plan.left - unit * (F64(file) + 0.5)).abs() < 0.2
+    }
+
+    for row, height in views.side {
+      expect words(beside)[row] == "{height}"
+      expect (plan.bottom - digit_center(beside[row]).y - unit * (F64(row) + 0.5)).abs() < 0.2
+    }
+  }
+}
+
+test "a plan's square has the color of its column's top" (recipe: Recipe) {
+  for printed in printed_answers(recipe) {
+    for square in printed.plan.filter(shape => shape.starts_with("<rect")) {
+      height = pile(digit_in(square, printed.plan)).heights[0][0]
+      expect attribute(square, "fill") == isometric.height_color(height)
+    }
+  }
+}
+
+test "each drawing is beside its own plan, and below its own count" (recipe: Recipe) {
+  for at, printed in printed_answers(recipe) {
+    (left, right) = if at % 2 == 0 { (svg.left_margin, 108.0) } else { (108.0, svg.right_margin) }
+
+    drawing = frame(printed.floor + printed.crates)
+    plan = frame(printed.plan + printed.arrow)
+    count = digit_center(printed.caption[0])
+    expect left < drawing.left and drawing.right < frame(printed.plan).left and plan.right < right
+    expect drawing.left < count.x < plan.right
+    expect count.y < min(drawing.top, plan.top) and max(drawing.bottom, plan.bottom) < 56.0
+  }
+}
+
+test "each answer has the number of its puzzle" (recipe: Recipe) {
+  set = make_set(recipe, 4)
+  printed = bands(page(set, 9, ""))
+  expect printed.map(part => all_words(part)[0]) == ["9", "10", "11", "12"]
+  for at, puzzle in set {
+    expect groups(printed[at], "plan").map(plan => pile(read_plan(plan)))
+      == [puzzle.fewest, puzzle.most]
+  }
 }

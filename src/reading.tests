@@ -52,3 +52,30 @@ pub fn digit_center(text: Str) -> Point {
 
 // Whether two points are the same to a reader, within a fifth of a millimetre.
 pub fn is_near(a: Point, b: Point) -> Bool { (a.x - b.x).abs() < 0.2 and (a.y - b.y).abs() < 0.2 }
+
+// Returns the part of a page that each puzzle has, in order.
+pub fn bands(page: Str) -> List<Text> {
+  page.split_text("<g class='puzzle'").map(band => "{band}")[1..]
+}
+
+// Returns everything that's written on a page, or on a part of one.
+pub fn all_words(page: Str) -> List<Text> { words(page.lines().map(line => "{line}")) }
+
+// The smallest upright rectangle around some shapes.
+pub data Frame { left: F64, right: F64, top: F64, bottom: F64 }
+
+// Only rectangles and polygons count.
+pub fn frame(shapes: [Text]) -> Frame {
+  var points = List<Point>()
+  for shape in shapes {
+    if shape.starts_with("<polygon") { points.append(vertices(shape)) }
+    if not shape.starts_with("<rect") { continue }
+    (x, y) = (number(shape, "x"), number(shape, "y"))
+    points.push(Point { x, y })
+    points.push(Point { x: x + number(shape, "width"), y: y + number(shape, "height") })
+  }
+
+  xs = points.map(point => point.x).sorted_by(x => x)
+  ys = points.map(point => point.y).sorted_by(y => y)
+  Frame { left: xs[0], right: xs[xs.size - 1], top: ys[0], bottom: ys[ys.size - 1] }
+}
