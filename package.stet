@@ -3,3 +3,7 @@ stet 55 sha384:26ddffcae810c9e652173bd82c143449b901fbec22662ef3d37be99e9c436ea6b
 // All that this program may access. If its code needs more, stet check says what to add.
 limits src/main.stet
   may edit $1
+  // The student's sheet has no way to work out an answer.
+  only src/puzzles may use src/fewest.stet, src/most.stet
+  only src/fewest may use src/bounds.stet
+  only src/main, src/booklet, src/key may use src/puzzles.stet
