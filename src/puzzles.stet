@@ -32,13 +32,35 @@ pub data TooFew { found: Int }
 // We take it that no new puzzles are left after this many piles in a row have given none.
 const max_misses = 20_000
 
+// The puzzle has the recipe's floor and exactly its height, and its answers differ by at least one
+// less than the floor's shorter side.
+spec fn is_as_asked(puzzle: Puzzle, recipe: Recipe) -> Bool {
+  spread = crates_in(puzzle.most) - crates_in(puzzle.fewest)
+  puzzle.views.floor == Floor { width: recipe.width, depth: recipe.depth }
+    and puzzle.views.front.has(recipe.height)
+    and every height in puzzle.views.front { height <= recipe.height }
+    and (spread + 1 >= recipe.width or spread + 1 >= recipe.depth)
+}
+
+spec fn all_differ(set: [Puzzle]) -> Bool {
+  every later in 0..set.size {
+    every earlier in 0..later { set[earlier].views != set[later].views }
+  }
+}
+
 // Returns `count` different puzzles. A larger count gives the same ones first.
 pub fn make_set(recipe: Recipe, count: Int) -> List<Puzzle> {
   require count >= 0
-  claim if succeeds { result.size == count }
+  claim if succeeds { result.size == count and all_differ(result) }
+  claim if succeeds {
+    every puzzle in result { is_as_asked(puzzle, recipe) }
+  }
 
   var rng = random.new(recipe.seed), set = List<Puzzle>(), seen = Set<Views>(), misses = 0
   while set.size < count {
+    invariant every puzzle in set { is_as_asked(puzzle, recipe) and seen.has(puzzle.views) }
+    invariant all_differ(set)
+
     if misses == max_misses { fail TooFew { found: set.size } }
     puzzle = Puzzle(random_pile(recipe, edit rng))
     if seen.has(puzzle.views) or not is_worth_asking(puzzle, recipe) {
@@ -64,6 +86,11 @@ fn is_worth_asking(puzzle: Puzzle, recipe: Recipe) -> Bool {
 // Gives each line a ceiling of its own. Without those, nearly every line of a large floor would
 // have a column of full height, and the outlines would be plain rectangles.
 fn random_pile(recipe: Recipe, edit rng: random.Rng) -> Pile {
+  claim result.floor == Floor { width: recipe.width, depth: recipe.depth }
+  claim every row in result.heights {
+    every height in row { height <= recipe.height }
+  }
+
   floor = Floor { width: recipe.width, depth: recipe.depth }
   covered = random_footprint(floor, edit rng)
   row_ceilings = random_ceilings(floor.depth, recipe.height, edit rng)
@@ -79,6 +106,8 @@ fn random_pile(recipe: Recipe, edit rng: random.Rng) -> Pile {
 }
 
 fn random_ceilings(lines: Int, height: Layers, edit rng: random.Rng) -> List<Int> {
+  claim every ceiling in result { ceiling <= height }
+
   var ceilings = List<Int>()
   for _ in 0..lines { ceilings.push(rng.between(1, height)) }
   ceilings[rng.below(lines)] = height

@@ -33,20 +33,41 @@ test "a puzzle holds both extremes" {
   expect puzzle.most == pile("32/32")
 }
 
-test "a puzzle is one pile of the size asked for, with two different answers" (recipe: Recipe) {
-  for puzzle in make_set(recipe, 4) {
-    views = puzzle.views
-    expect views.floor == Floor { width: recipe.width, depth: recipe.depth }
-    expect views.front.max() == recipe.height
-    expect not views.front.has(0) and not views.side.has(0)
-    expect is_one_patch(views.top)
-    expect puzzle.fewest.crate_count() < puzzle.most.crate_count()
-  }
+// What NOTES.md promises of each puzzle.
+fn expect_as_promised(puzzle: Puzzle, recipe: Recipe) {
+  views = puzzle.views
+  expect views.floor == Floor { width: recipe.width, depth: recipe.depth }
+  expect views.front.max() == recipe.height
+  expect not views.front.has(0) and not views.side.has(0)
+  expect is_one_patch(views.top)
+
+  covered = views.top.sum(row => row.count(is_covered => is_covered))
+  expect covered * 5 >= recipe.width * recipe.depth * 3
+
+  spread = puzzle.most.crate_count() - puzzle.fewest.crate_count()
+  expect spread > 0
+  expect spread + 1 >= recipe.width or spread + 1 >= recipe.depth
 }
 
-test "every size has a page of puzzles" {
+test "a puzzle is one pile of the size asked for, with answers well apart" (recipe: Recipe) {
+  for puzzle in make_set(recipe, 4) { expect_as_promised(puzzle, recipe) }
+}
+
+test "every size has a page of such puzzles" {
   recipe = Recipe { width: each(2..=9), depth: each(2..=9), height: each(2..=9), seed: 0 }
-  expect make_set(recipe, 4).size == 4
+  set = make_set(recipe, 4)
+  expect set.size == 4
+  for puzzle in set { expect_as_promised(puzzle, recipe) }
+}
+
+// On a low pile the answers are often close, and a long set comes down to both limits.
+test "a long set reaches the least cover and the least spread, and goes no lower" {
+  (width, depth, least_cover, least_spread) = each((4, 4, 10, 3), (5, 3, 9, 2), (3, 7, 13, 2))
+  set = make_set(Recipe { width, depth, height: 2, seed: 1 }, 300)
+  covers = set.map(puzzle => puzzle.views.top.sum(row => row.count(is_covered => is_covered)))
+  expect covers.min() == least_cover
+  expect set.map(puzzle => puzzle.most.crate_count() - puzzle.fewest.crate_count()).min()
+    == least_spread
 }
 
 test "a set has no repeats" {
@@ -64,4 +85,13 @@ test "the smallest size has only five puzzles" {
   smallest = Recipe { width: 2, depth: 2, height: 2, seed: 1 }
   expect make_set(smallest, 5).size == 5
   expect make_set(smallest, 6) fails TooFew { found: 5 }
+}
+
+test "it only gives up after 20,000 misses in a row, and not in all" {
+  expect make_set(Recipe { width: 3, depth: 3, height: 2, seed: 1 }, 496).size == 496
+}
+
+// A tutor may have only the seed at the foot of an old sheet.
+test "a seed gives the puzzle that it always has" {
+  expect make_set(Recipe { ..usual, seed: 7 }, 1)[0].views == pile("0030/3333/4434").views()
 }
