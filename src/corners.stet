@@ -1,5 +1,8 @@
 // Which column tops show in an isometric drawing from each corner of the floor.
+part proofs/corners
+
 import ./piles { Floor, Pile }
+import ./sight { crate, height_at, is_blocked, is_in_column, meets_crate, showing, sky }
 
 // `turns` is how many quarter turns bring the corner to the front right. The two edges are those
 // that meet there, as they appear in the drawing. Ties go to the corner that's listed first.
@@ -62,9 +65,26 @@ fn quarter_turn(pile: Pile) -> Pile {
 // From the front right, a line of sight rises by one crate for each diagonal step toward the eye.
 // The columns on that diagonal can cover both halves of a top, and those beside it one half.
 pub fn hidden_halves(pile: Pile, row: Int, file: Int) -> Int {
+  proved require 0 <= row < pile.floor.depth and 0 <= file < pile.floor.width
+  claim result == match showing(pile, :front_right, row, file) {
+    :whole => 0
+    :in_part => 1
+    :hidden => 2
+  }
+
+  proof halves_decide(pile, row, file)
   var is_left_hidden = false, is_right_hidden = false
   for step in 1..=row + 1 {
+    invariant is_left_hidden == any earlier in 1..step { covers_left(pile, row, file, earlier) }
+    invariant is_right_hidden == any earlier in 1..step { covers_right(pile, row, file, earlier) }
+
     level = pile.heights[row][file] + step
+    prove covers_left(pile, row, file, step)
+      == (reaches(pile, row - step, file + step, level)
+        or reaches(pile, row - step, file + step - 1, level))
+    prove covers_right(pile, row, file, step)
+      == (reaches(pile, row - step, file + step, level)
+        or reaches(pile, row - step + 1, file + step, level))
     if reaches(pile, row - step, file + step, level) { return 2 }
     if reaches(pile, row - step, file + step - 1, level) { is_left_hidden = true }
     if reaches(pile, row - step + 1, file + step, level) { is_right_hidden = true }
