@@ -2,7 +2,10 @@
 part proofs/corners
 
 import ./piles { Floor, Pile }
-import ./sight { crate, height_at, is_blocked, is_in_column, meets_crate, showing, sky }
+import ./sight {
+  Showing, crate, height_at, is_blocked, is_in_column, is_in_pile, meets_crate, one_top, showing,
+  sky, tops,
+}
 
 // `turns` is how many quarter turns bring the corner to the front right. The two edges are those
 // that meet there, as they appear in the drawing. Ties go to the corner that's listed first.
@@ -17,11 +20,11 @@ pub table Corner | turns: Int | left_edge: Str | right_edge: Str | label: Str {
 pub data Obstruction { hidden: Int, half_hidden: Int }
 
 pub fn best_corner(pile: Pile) -> Corner {
-  spec chosen = obstruction(pile, result)
-  claim every corner: Corner { chosen.hidden <= obstruction(pile, corner).hidden }
+  spec fewest_hidden = tops(pile, result, :hidden)
+  claim every corner: Corner { fewest_hidden <= tops(pile, corner, :hidden) }
   claim every corner: Corner {
-    if obstruction(pile, corner).hidden == chosen.hidden {
-      chosen.half_hidden <= obstruction(pile, corner).half_hidden
+    if tops(pile, corner, :hidden) == fewest_hidden {
+      tops(pile, result, :in_part) <= tops(pile, corner, :in_part)
     }
   }
 
@@ -32,10 +35,21 @@ pub fn best_corner(pile: Pile) -> Corner {
 }
 
 pub fn obstruction(pile: Pile, corner: Corner) -> Obstruction {
+  claim result.hidden == tops(pile, corner, :hidden)
+  claim result.half_hidden == tops(pile, corner, :in_part)
+
   facing = turned(pile, corner)
   var found = Obstruction { hidden: 0, half_hidden: 0 }
   for row, heights in facing.heights {
+    invariant found.hidden == tops_in_rows(facing, :hidden, row)
+    invariant found.half_hidden == tops_in_rows(facing, :in_part, row)
+
     for file, height in heights {
+      invariant found.hidden
+        == tops_in_rows(facing, :hidden, row) + tops_in_row(facing, :hidden, row, file)
+      invariant found.half_hidden
+        == tops_in_rows(facing, :in_part, row) + tops_in_row(facing, :in_part, row, file)
+
       if height == 0 { continue }
       halves = hidden_halves(facing, row, file)
       if halves == 2 { found.hidden += 1 } else if halves == 1 { found.half_hidden += 1 }
@@ -47,13 +61,30 @@ pub fn obstruction(pile: Pile, corner: Corner) -> Obstruction {
 
 // Returns the pile, turned so that this corner is at the front right.
 pub fn turned(pile: Pile, corner: Corner) -> Pile {
+  claim every way: Showing { tops(result, :front_right, way) == tops(pile, corner, way) }
+
   var facing = pile
-  for _ in 0..corner.turns { facing = quarter_turn(facing) }
+  spec var eye = corner
+  for turn in 0..corner.turns {
+    invariant eye.turns == corner.turns - turn
+    invariant every way: Showing { tops(facing, eye, way) == tops(pile, corner, way) }
+
+    spec before = facing
+    facing = quarter_turn(facing)
+    prove every way: Showing { tops(facing, moved(eye), way) == tops(before, eye, way) } by {
+      turn_keeps_tops(before, facing, eye, way)
+    }
+
+    spec eye = moved(eye)
+  }
+
   facing
 }
 
 // Turns the pile anticlockwise, as seen from above.
 fn quarter_turn(pile: Pile) -> Pile {
+  claim is_quarter_turn(pile, result)
+
   floor = Floor { width: pile.floor.depth, depth: pile.floor.width }
   heights = List.filled_by(floor.depth, row => {
     List.filled_by(floor.width, file => pile.heights[floor.width - 1 - file][row])

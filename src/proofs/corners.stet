@@ -165,3 +165,164 @@ proof fn blocker_covers(
   prove (covers_left(pile, row, file, step) and y <= crate - x)
     or (covers_right(pile, row, file, step) and y >= crate - x)
 }
+
+// How many tops show in this way from the front right, in the first `depth` rows.
+spec fn tops_in_rows(pile: Pile, way: Showing, depth: Int) -> Int {
+  range_list(0, depth).sum(row => tops_in_row(pile, way, row, pile.floor.width))
+}
+
+spec fn tops_in_row(pile: Pile, way: Showing, row: Int, width: Int) -> Int {
+  range_list(0, width).sum(file => one_top(pile, :front_right, way, row, file))
+}
+
+// Where a corner is after a quarter turn of the pile.
+spec fn moved(corner: Corner) -> Corner {
+  match corner {
+    :back_right => :back_left
+    :back_left => :front_left
+    :front_left => :front_right
+    :front_right => :back_right
+  }
+}
+
+spec fn is_quarter_turn(before: Pile, after: Pile) -> Bool {
+  after.floor.width == before.floor.depth
+    and after.floor.depth == before.floor.width
+    and every row in 0..before.floor.depth {
+      every file in 0..before.floor.width {
+        height_at(after, file, before.floor.depth - 1 - row) == height_at(before, row, file)
+      }
+    }
+}
+
+// Turning the pile and the eye together doesn't change what shows. The lemmas below say so of a
+// top, a ray and a point.
+proof fn turn_keeps_tops(before: Pile, after: Pile, corner: Corner, way: Showing) {
+  require is_quarter_turn(before, after)
+  claim tops(after, moved(corner), way) == tops(before, corner, way)
+
+  depth = before.floor.depth
+  width = before.floor.width
+  prove every file in 0..width {
+    range_list(0, depth).sum(row => one_top(after, moved(corner), way, file, row))
+      == range_list(0, depth).sum(row => one_top(before, corner, way, row, file))
+  } by {
+    prove every row in 0..depth {
+      one_top(after, moved(corner), way, file, depth - 1 - row)
+        == one_top(before, corner, way, row, file)
+    } by {
+      turn_keeps_showing(before, after, corner, row, file)
+    }
+
+    sum_backward(
+      depth,
+      row => one_top(after, moved(corner), way, file, row),
+      row => one_top(before, corner, way, row, file),
+    )
+  }
+
+  prove tops(after, moved(corner), way) == range_list(0, width)
+      .sum(file => range_list(0, depth).sum(row => one_top(before, corner, way, row, file))) by {
+    sum_same(
+      range_list(0, width),
+      file => range_list(0, depth).sum(row => one_top(after, moved(corner), way, file, row)),
+      file => range_list(0, depth).sum(row => one_top(before, corner, way, row, file)),
+    )
+  }
+
+  sum_by_rows_or_columns(
+    range_list(0, depth),
+    range_list(0, width),
+    (row, file) => one_top(before, corner, way, row, file),
+    row => range_list(0, width).sum(file => one_top(before, corner, way, row, file)),
+    file => range_list(0, depth).sum(row => one_top(before, corner, way, row, file)),
+  )
+}
+
+proof fn sum_backward(size: Int, backward: fn(Int) -> Int, forward: fn(Int) -> Int) {
+  require size >= 0, every at in 0..size { backward(size - 1 - at) == forward(at) }
+  claim range_list(0, size).sum(backward) == range_list(0, size).sum(forward)
+
+  prove every done in 0..=size {
+    range_list(size - done, size).sum(backward) == range_list(0, done).sum(forward)
+  }
+}
+
+proof fn turn_keeps_showing(before: Pile, after: Pile, corner: Corner, row: Int, file: Int) {
+  require is_quarter_turn(before, after),
+    0 <= row < before.floor.depth,
+    0 <= file < before.floor.width
+
+  spec new_file = before.floor.depth - 1 - row
+  claim showing(after, moved(corner), file, new_file) == showing(before, corner, row, file)
+
+  prove every x in 1..crate {
+    every y in 1..crate {
+      is_blocked(before, corner, row, file, x, y)
+        == is_blocked(after, moved(corner), file, new_file, crate - y, x)
+    }
+  } by {
+    turn_keeps_ray(before, after, corner, row, file, x, y)
+  }
+
+  prove every x in 1..crate {
+    every y in 1..crate {
+      is_blocked(after, moved(corner), file, new_file, x, y)
+        == is_blocked(before, corner, row, file, y, crate - x)
+    }
+  } by {
+    turn_keeps_ray(before, after, corner, row, file, y, crate - x)
+  }
+}
+
+proof fn turn_keeps_ray(
+  before: Pile,
+  after: Pile,
+  corner: Corner,
+  row: Int,
+  file: Int,
+  x: Int,
+  y: Int,
+) {
+  require is_quarter_turn(before, after),
+    0 <= row < before.floor.depth,
+    0 <= file < before.floor.width
+
+  spec new_file = before.floor.depth - 1 - row
+  claim is_blocked(after, moved(corner), file, new_file, crate - y, x)
+    == is_blocked(before, corner, row, file, x, y)
+
+  prove every rise in 1..=sky {
+    meets_crate(after, moved(corner), file, new_file, crate - y, x, rise)
+      == meets_crate(before, corner, row, file, x, y, rise)
+  } by {
+    turn_keeps_point(
+      before,
+      after,
+      file * crate + x + if corner is :front_right | :back_right { rise } else { -rise },
+      row * crate + y + if corner is :back_left | :back_right { rise } else { -rise },
+      height_at(before, row, file) * crate + rise,
+    )
+  }
+}
+
+proof fn turn_keeps_point(before: Pile, after: Pile, x: Int, y: Int, z: Int) {
+  require is_quarter_turn(before, after)
+
+  spec depth = before.floor.depth
+  claim is_in_pile(after, depth * crate - y, x, z) == is_in_pile(before, x, y, z)
+
+  prove every row in 0..depth {
+    every file in 0..before.floor.width {
+      is_in_column(before, row, file, x, y, z)
+        == is_in_column(after, file, depth - 1 - row, depth * crate - y, x, z)
+    }
+  }
+
+  prove every row in 0..before.floor.width {
+    every file in 0..depth {
+      is_in_column(after, row, file, depth * crate - y, x, z)
+        == is_in_column(before, depth - 1 - file, row, x, y, z)
+    }
+  }
+}
