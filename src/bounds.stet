@@ -15,6 +15,14 @@ pub fn can_share_peak(views: Views, row: Int, file: Int) -> Bool {
   views.top[row][file] and views.side[row] == views.front[file]
 }
 
+pub spec fn share_no_peak(views: Views, lines: Lines) -> Bool {
+  every row in 0..views.floor.depth {
+    every file in 0..views.floor.width {
+      not (lines.rows.has(row) and lines.files.has(file) and can_share_peak(views, row, file))
+    }
+  }
+}
+
 // Returns a number of crates that every pile with these views needs, or none if two of the lines
 // can share a peak.
 pub fn crates_needed(views: Views, lines: Lines) -> Int? {

@@ -3,7 +3,9 @@
 // It has one crate on each covered square, and a peak in each row and file. Crates are saved
 // wherever one column is the peak of both, so we pair as many rows with files as we can. Taking the
 // first pairs that fit isn't enough, because gaps in the top view rule some pairs out.
-import ./bounds { Lines, can_share_peak, crates_needed }
+part proofs/fewest
+
+import ./bounds { Lines, can_share_peak, crates_needed, share_no_peak }
 import ./piles { Height, Pile, Views, casts, crates_in }
 
 // For each file, the row that it shares its peak with.
@@ -30,10 +32,24 @@ pub fn smallest_pile(views: Views) -> Pile {
 
 // Returns a maximum matching, by Kuhn's algorithm.
 fn pair_lines(views: Views) -> Partners {
+  claim never panics except ["deep recursion"]
+  claim is_maximum(views, result)
+
   var partners: Partners = List.filled(views.floor.width, none)
+  spec var dead_end = SpecSet<Int>()
   for row in 0..views.floor.depth {
+    invariant pairs_fit(views, partners) and is_stuck(views, partners, dead_end, row)
+    invariant every other in 0..views.floor.depth {
+      times_paired(partners, other) <= Int(other < row)
+    }
+
     var tried = Set<Int>()
     _ = find_partner(views, row, edit partners, edit tried)
+    spec dead_end = if times_paired(partners, row) > 0 {
+      dead_end
+    } else {
+      widened(views, dead_end, tried)
+    }
   }
 
   partners
@@ -42,9 +58,45 @@ fn pair_lines(views: Views) -> Partners {
 // Pairs the row with a file that hasn't been tried, moving other rows to new files if that helps.
 // If it can't, it leaves `partners` alone and returns false.
 fn find_partner(views: Views, row: Int, edit partners: Partners, edit tried: Set<Int>) -> Bool {
+  proved require 0 <= row < views.floor.depth and pairs_fit(views, partners)
+  decreases untried(views, tried)
+  claim terminates
+  claim never panics except ["deep recursion"]
+  claim pairs_fit(views, partners)
+  claim every file in 0..views.floor.width {
+    if (old tried).has(file) { tried.has(file) and partners[file] == (old partners)[file] }
+  }
+
+  claim every other in 0..views.floor.depth {
+    times_paired(partners, other)
+      == times_paired(old partners, other) + Int(result and other == row)
+  }
+
+  claim if not result {
+    partners == old partners
+      and is_spent(views, row, tried)
+      and tried_in_vain(views, partners, old tried, tried)
+  }
+
+  claim every files: SpecSet<Int> {
+    if is_dead_end(views, old partners, files) {
+      agree_on(files, partners, old partners) and not (result and is_confined(views, row, files))
+    }
+  }
+
   for file in 0..views.floor.width {
+    invariant partners == old partners and tried_in_vain(views, partners, old tried, tried)
+    invariant every other in 0..views.floor.width {
+      if (old tried).has(other) { tried.has(other) }
+    }
+
+    invariant every earlier in 0..file {
+      if can_pair(views, row, earlier) { tried.has(earlier) }
+    }
+
     if tried.has(file) or not can_share_peak(views, row, file) { continue }
     tried.add(file)
+    proof trying_leaves_fewer(views, old tried, tried, file)
     if partners[file] is some(rival) and not find_partner(views, rival, edit partners, edit tried) {
       continue
     }
@@ -86,9 +138,22 @@ fn hiding_place(covered: [Bool], across: [Height], peak: Height) -> Int {
 // Picks one line for each peak, so that no two can share one. By König's theorem, we can take the
 // files that no unpaired row competes for, and all the rows but those files' partners.
 fn unshared_lines(views: Views, take partners: Partners) -> Lines {
+  proved require is_maximum(views, partners)
+  claim never panics except ["deep recursion"]
+  claim share_no_peak(views, result) and has_every_peak(views, old partners, result)
+
   var contested = Set<Int>(), lines = Lines { rows: Set(), files: Set() }
   for row in 0..views.floor.depth {
+    invariant partners == old partners
+      and is_maximum(views, partners)
+      and tried_in_vain(views, partners, Set(), contested)
+    invariant every earlier in 0..row { partners.has(earlier) or lines.rows.has(earlier) }
+    invariant every other in 0..views.floor.depth {
+      if lines.rows.has(other) { is_spent(views, other, contested) }
+    }
+
     if partners.has(row) { continue }
+    prove times_paired(partners, row) == 0
     lines.rows.add(row)
 
     // No more pairs can be made, so this only marks the files that it tries.
@@ -96,6 +161,19 @@ fn unshared_lines(views: Views, take partners: Partners) -> Lines {
   }
 
   for file, partner in partners {
+    invariant every row in 0..views.floor.depth { partners.has(row) or lines.rows.has(row) }
+    invariant every row in 0..views.floor.depth {
+      if lines.rows.has(row) { is_spent(views, row, contested) }
+    }
+
+    invariant every other in 0..views.floor.width {
+      not (lines.files.has(other) and contested.has(other))
+    }
+
+    invariant every earlier in 0..file {
+      lines.files.has(earlier) or (partners[earlier] is some(row) and lines.rows.has(row))
+    }
+
     if contested.has(file) {
       lines.rows.add(partner else panic("a free file would have made another pair"))
     } else {

@@ -20,14 +20,6 @@ spec fn is_on_floor(pile: Pile, views: Views, row: Int, file: Int) -> Bool {
   pile.floor == views.floor and 0 <= row < views.floor.depth and 0 <= file < views.floor.width
 }
 
-spec fn share_no_peak(views: Views, lines: Lines) -> Bool {
-  every row in 0..views.floor.depth {
-    every file in 0..views.floor.width {
-      not (lines.rows.has(row) and lines.files.has(file) and can_share_peak(views, row, file))
-    }
-  }
-}
-
 proof fn peaks_add_up(pile: Pile, views: Views, lines: Lines) {
   require casts(pile, views), share_no_peak(views, lines)
   claim bound(views, lines) <= crates_in(pile)
