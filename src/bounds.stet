@@ -5,7 +5,7 @@
 // crates above that bottom layer.
 part proofs/bounds
 
-import ./piles { Height, Pile, Views, casts, crates_in, grid_sum }
+import ./piles { Height, Pile, Views, casts, crates_in, grid_sum, max_height, max_span }
 
 // A choice of rows and files.
 pub data Lines { rows: Set<Int>, files: Set<Int> }
@@ -26,6 +26,7 @@ pub spec fn share_no_peak(views: Views, lines: Lines) -> Bool {
 // Returns a number of crates that every pile with these views needs, or none if two of the lines
 // can share a peak.
 pub fn crates_needed(views: Views, lines: Lines) -> Int? {
+  claim if share_no_peak(views, lines) { result is some(needed) and needed == bound(views, lines) }
   claim if result is some(needed) {
     every pile: Pile {
       if casts(pile, views) { needed <= crates_in(pile) }
@@ -47,6 +48,7 @@ pub fn crates_needed(views: Views, lines: Lines) -> Int? {
   }
 
   bottom_layer = views.top.sum(row => row.count(is_covered => is_covered))
+  prove 0 <= bottom_layer <= views.top.size * max_span
   prove bottom_layer
     == grid_sum(views.floor.depth, views.floor.width, (row, file) => covering(views, row, file))
   bottom_layer + above_bottom(views.side, lines.rows) + above_bottom(views.front, lines.files)
@@ -55,6 +57,7 @@ pub fn crates_needed(views: Views, lines: Lines) -> Int? {
 // Returns how many crates the chosen lines' peaks have above the bottom layer.
 fn above_bottom(outline: [Height], chosen: Set<Int>) -> Int {
   claim result == range_list(0, outline.size).sum(line => rise(outline, chosen, line))
+  claim 0 <= result <= outline.size * max_height
 
   var total = 0
   for line, height in outline {
@@ -64,15 +67,15 @@ fn above_bottom(outline: [Height], chosen: Set<Int>) -> Int {
   total
 }
 
-spec fn rise(outline: [Height], chosen: Set<Int>, line: Int) -> Int {
+pub spec fn rise(outline: [Height], chosen: Set<Int>, line: Int) -> Int {
   if chosen.has(line) and outline[line] > 0 { outline[line] - 1 } else { 0 }
 }
 
-spec fn covering(views: Views, row: Int, file: Int) -> Int {
+pub spec fn covering(views: Views, row: Int, file: Int) -> Int {
   if views.top[row][file] { 1 } else { 0 }
 }
 
-spec fn bound(views: Views, lines: Lines) -> Int {
+pub spec fn bound(views: Views, lines: Lines) -> Int {
   grid_sum(views.floor.depth, views.floor.width, (row, file) => covering(views, row, file))
     + range_list(0, views.side.size).sum(row => rise(views.side, lines.rows, row))
     + range_list(0, views.front.size).sum(file => rise(views.front, lines.files, file))

@@ -3,25 +3,36 @@
 // It has one crate on each covered square, and a peak in each row and file. Crates are saved
 // wherever one column is the peak of both, so we pair as many rows with files as we can. Taking the
 // first pairs that fit isn't enough, because gaps in the top view rule some pairs out.
-part proofs/fewest
+part proofs/pairs, proofs/peaks
 
-import ./bounds { Lines, can_share_peak, crates_needed, share_no_peak }
-import ./piles { Height, Pile, Views, casts, crates_in }
+import ./bounds {
+  Lines, bound, can_share_peak, covering, crates_needed, rise, share_no_peak, term_within_sum,
+}
+import ./piles { Height, Pile, Views, casts, crates_in, grid_sum }
 
 // For each file, the row that it shares its peak with.
 type Partners = List<Int?>
 
-// The views have to be those of some pile.
 pub fn smallest_pile(views: Views) -> Pile {
+  proved require any pile: Pile { casts(pile, views) }
+  claim terminates
+  claim never panics except ["deep recursion"]
   claim casts(result, views)
   claim every other: Pile {
     if casts(other, views) { crates_in(result) <= crates_in(other) }
   }
 
+  prove has_room_for_peaks(views)
   partners = pair_lines(views)
   pile = stack_peaks(views, partners)
 
-  // The claims rest on these two checks, so the search itself needs no proof.
+  prove every lines: Lines {
+    if has_every_peak(views, partners, lines) { crates_in(pile) <= bound(views, lines) }
+  } by {
+    peaks_are_needed(views, partners, lines)
+  }
+
+  // Both checks are proved to pass. They stay, since a wrong key is worse than none.
   if pile.views() != views { panic("the smallest pile doesn't cast its views") }
   if crates_needed(views, unshared_lines(views, partners)) != pile.crate_count() {
     panic("the smallest pile couldn't be shown to be the smallest")
@@ -110,24 +121,56 @@ fn find_partner(views: Views, row: Int, edit partners: Partners, edit tried: Set
 
 // Puts a peak where each pair crosses, and each other line's peak wherever it fits.
 fn stack_peaks(views: Views, partners: Partners) -> Pile {
+  proved require has_room_for_peaks(views) and is_maximum(views, partners)
+  claim never panics
+  claim casts(result, views)
+  claim crates_in(result) <= stacked(views, partners, views.floor.depth, views.floor.width)
+
   var heights = views.top.map(row => row.map(is_covered => Height(if is_covered { 1 } else { 0 })))
   for row, height in views.side {
+    invariant is_inside(views, heights)
+    invariant total(heights) <= stacked(views, partners, row, 0)
+    invariant every done in 0..row { row_reaches(heights, done, views.side[done]) }
+    invariant every file in 0..views.floor.width {
+      if partners[file] is some(done) and done < row { heights[done][file] == views.front[file] }
+    }
+
+    proof only_partner(partners, row)
     if height == 0 { continue }
     file = partners.find(row) else hiding_place(views.top[row], views.front, height)
     heights[row][file] = height
   }
 
   for file, height in views.front {
+    invariant is_inside(views, heights)
+    invariant total(heights) <= stacked(views, partners, views.floor.depth, file)
+    invariant every row in 0..views.floor.depth { row_reaches(heights, row, views.side[row]) }
+    invariant every other in 0..views.floor.width {
+      if other < file or partners[other] is not none {
+        file_reaches(heights, other, views.front[other])
+      }
+    }
+
     if height == 0 or partners[file] is not none { continue }
     row = hiding_place(views.top.map(squares => squares[file]), views.side, height)
+    spec before = heights
     heights[row][file] = height
+    prove heights[row].sum() == before[row].sum() + height - before[row][file]
+    prove total(heights) == total(before) + height - before[row][file]
   }
 
+  prove total(heights)
+    == grid_sum(views.floor.depth, views.floor.width, (row, file) => heights[row][file])
   Pile { floor: views.floor, heights }
 }
 
 // Returns a covered square along a line where a peak wouldn't stick out of the outline across it.
 fn hiding_place(covered: [Bool], across: [Height], peak: Height) -> Int {
+  proved require covered.size == across.size
+  proved require any at in 0..covered.size { covered[at] and across[at] >= peak }
+  claim never panics
+  claim 0 <= result < covered.size and covered[result] and across[result] >= peak
+
   for at, is_covered in covered {
     if is_covered and across[at] >= peak { return at }
   }

@@ -15,6 +15,10 @@ pub type Puzzle { pub readonly views: Views, pub readonly fewest: Pile, pub read
 pub fn Puzzle.new(pile: Pile) -> Puzzle {
   claim casts(pile, result.views)
 
+  // Every pile's puzzle is solved. The search only recurses once for each file of the floor.
+  claim terminates
+  claim never panics except ["deep recursion"]
+
   views = pile.views()
   Puzzle { views, fewest: smallest_pile(views), most: largest_pile(views) }
 }

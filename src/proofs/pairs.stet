@@ -1,4 +1,4 @@
-// The proof that the search for the fewest crates always passes its checks.
+// The proof that the search pairs as many rows with files as it can.
 part of fewest
 
 // Each file's partner is a row that can share its peak.
