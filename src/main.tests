@@ -1,5 +1,5 @@
 // These tests run the real main on a simulated machine.
-import server/scenarios { CommandResult, check_concurrent, read_file, run_command }
+import server/scenarios { CommandResult, check_concurrent, read_file, run_command, write_file }
 import ./key
 import ./reading { groups }
 import ./sheet
@@ -80,6 +80,34 @@ test "a folder that can't be made is reported" with scenarios {
     failure = run_command("notes.txt")
     expect failure.exit_code == 1 and failure.stderr.starts_with("crates: \"notes.txt\": ")
     expect saved("notes.txt") == "mine"
+  })
+}
+
+test "a page of the same name is replaced, and other files are left alone" with scenarios {
+  with_tool(() => {
+    expect run_command("first --seed 7").exit_code == 0
+    expect run_command("out --seed 7 --count 5").exit_code == 0
+    write_file("out/4x3x4-seed7-key-1.svg", "stale")
+    write_file("out/marks.txt", "mine")
+    second_page = saved("out/4x3x4-seed7-key-2.svg")
+
+    expect run_command("out --seed 7").exit_code == 0
+    expect saved("out/4x3x4-seed7-key-1.svg") == saved("first/4x3x4-seed7-key-1.svg")
+    expect saved("out/4x3x4-seed7-key-2.svg") == second_page
+    expect saved("out/marks.txt") == "mine"
+  })
+}
+
+test "if a page can't be saved, it stops there, and lists only those before it" with scenarios {
+  with_tool(() => {
+    // This makes a folder that has the name of the first key.
+    expect run_command("out/4x3x4-seed7-key-1.svg --seed 1").exit_code == 0
+
+    failure = run_command("out --seed 7 --count 5")
+    expect failure.exit_code == 1 and failure.stdout == "4x3x4-seed7-sheet-1.svg\n"
+    expect failure.stderr.starts_with("crates: \"out/4x3x4-seed7-key-1.svg\": ")
+    expect groups(saved("out/4x3x4-seed7-sheet-1.svg"), "view").size == 4 * 3
+    expect read_file("out/4x3x4-seed7-sheet-2.svg") is none
   })
 }
 
