@@ -2,10 +2,7 @@
 part proofs/corners
 
 import ./piles { Floor, Pile }
-import ./sight {
-  Showing, crate, height_at, is_blocked, is_in_column, is_in_pile, meets_crate, one_top, showing,
-  sky, tops,
-}
+import ./sight { Showing, crate, height_at, is_blocked, is_in_column, one_top, showing, sky, tops }
 
 // `turns` is how many quarter turns bring the corner to the front right. The two edges are those
 // that meet there, as they appear in the drawing. Ties go to the corner that's listed first.
@@ -110,12 +107,6 @@ pub fn hidden_halves(pile: Pile, row: Int, file: Int) -> Int {
     invariant is_right_hidden == any earlier in 1..step { covers_right(pile, row, file, earlier) }
 
     level = pile.heights[row][file] + step
-    prove covers_left(pile, row, file, step)
-      == (reaches(pile, row - step, file + step, level)
-        or reaches(pile, row - step, file + step - 1, level))
-    prove covers_right(pile, row, file, step)
-      == (reaches(pile, row - step, file + step, level)
-        or reaches(pile, row - step + 1, file + step, level))
     if reaches(pile, row - step, file + step, level) { return 2 }
     if reaches(pile, row - step, file + step - 1, level) { is_left_hidden = true }
     if reaches(pile, row - step + 1, file + step, level) { is_right_hidden = true }

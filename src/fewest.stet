@@ -5,9 +5,7 @@
 // first pairs that fit isn't enough, because gaps in the top view rule some pairs out.
 part proofs/pairs, proofs/peaks
 
-import ./bounds {
-  Lines, bound, can_share_peak, covering, crates_needed, rise, share_no_peak, term_within_sum,
-}
+import ./bounds { Lines, bound, can_share_peak, covering, crates_needed, rise, share_no_peak }
 import ./piles { Height, Pile, Views, casts, crates_in, grid_sum }
 
 // For each file, the row that it shares its peak with.
@@ -22,6 +20,7 @@ pub fn smallest_pile(views: Views) -> Pile {
     if casts(other, views) { crates_in(result) <= crates_in(other) }
   }
 
+  // This is all that the search needs of the views being some pile's.
   prove has_room_for_peaks(views)
   partners = pair_lines(views)
   pile = stack_peaks(views, partners)
@@ -78,6 +77,7 @@ fn find_partner(views: Views, row: Int, edit partners: Partners, edit tried: Set
     if (old tried).has(file) { tried.has(file) and partners[file] == (old partners)[file] }
   }
 
+  // A success gives this row one more partner, and every other row has as many as it had.
   claim every other in 0..views.floor.depth {
     times_paired(partners, other)
       == times_paired(old partners, other) + Int(result and other == row)
@@ -89,6 +89,7 @@ fn find_partner(views: Views, row: Int, edit partners: Partners, edit tried: Set
       and tried_in_vain(views, partners, old tried, tried)
   }
 
+  // A dead end stays as it is, so a row that once failed never needs another try.
   claim every files: SpecSet<Int> {
     if is_dead_end(views, old partners, files) {
       agree_on(files, partners, old partners) and not (result and is_confined(views, row, files))
@@ -144,6 +145,8 @@ fn stack_peaks(views: Views, partners: Partners) -> Pile {
   for file, height in views.front {
     invariant is_inside(views, heights)
     invariant total(heights) <= stacked(views, partners, views.floor.depth, file)
+
+    // Columns only grow here, so each row keeps its peak.
     invariant every row in 0..views.floor.depth { row_reaches(heights, row, views.side[row]) }
     invariant every other in 0..views.floor.width {
       if other < file or partners[other] is not none {
@@ -156,7 +159,6 @@ fn stack_peaks(views: Views, partners: Partners) -> Pile {
     spec before = heights
     heights[row][file] = height
     prove heights[row].sum() == before[row].sum() + height - before[row][file]
-    prove total(heights) == total(before) + height - before[row][file]
   }
 
   prove total(heights)

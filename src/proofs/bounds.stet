@@ -98,7 +98,7 @@ proof fn files_have_peaks(pile: Pile, views: Views, lines: Lines) {
   )
 }
 
-pub proof fn term_within_sum(size: Int, term: Int, amount: fn(Int) -> Int) {
+proof fn term_within_sum(size: Int, term: Int, amount: fn(Int) -> Int) {
   require every at in 0..size { amount(at) >= 0 }, any at in 0..size { amount(at) == term }
   claim term <= range_list(0, size).sum(amount)
 }

@@ -41,7 +41,6 @@ proof fn halves_decide(pile: Pile, row: Int, file: Int) {
   }
 
   point_follows_half(pile, row, file, 1, 1)
-  point_follows_half(pile, row, file, crate - 1, crate - 1)
 }
 
 // A ray leaves the top by its front edge if it starts in the left half, and otherwise by its right.
@@ -59,27 +58,6 @@ proof fn point_follows_half(pile: Pile, row: Int, file: Int, x: Int, y: Int) {
     }
   } by {
     cover_blocks(pile, row, file, x, y, step)
-  }
-
-  prove every rise in 1..=sky {
-    if meets_crate(pile, :front_right, row, file, x, y, rise) { is_covered }
-  } by {
-    prove every other_row in 0..pile.floor.depth {
-      every other_file in 0..pile.floor.width {
-        if is_in_column(
-          pile,
-          other_row,
-          other_file,
-          file * crate + x + rise,
-          row * crate + y - rise,
-          height_at(pile, row, file) * crate + rise,
-        ) {
-          is_covered
-        }
-      }
-    } by {
-      blocker_covers(pile, row, file, x, y, rise, other_row, other_file)
-    }
   }
 }
 
@@ -110,6 +88,7 @@ proof fn cover_blocks(pile: Pile, row: Int, file: Int, x: Int, y: Int, step: Int
   }
 }
 
+// Names the point that blocks a ray, and the column that it's in.
 proof fn column_blocks(
   pile: Pile,
   row: Int,
@@ -130,40 +109,6 @@ proof fn column_blocks(
     height_at(pile, row, file) * crate + rise,
   )
   claim is_blocked(pile, :front_right, row, file, x, y)
-
-  prove meets_crate(pile, :front_right, row, file, x, y, rise)
-}
-
-// A ray only passes over the columns on its diagonal, and those beside it on its own side.
-proof fn blocker_covers(
-  pile: Pile,
-  row: Int,
-  file: Int,
-  x: Int,
-  y: Int,
-  rise: Int,
-  other_row: Int,
-  other_file: Int,
-) {
-  require 0 <= row < pile.floor.depth, 0 <= file < pile.floor.width, 0 < x < crate, 0 < y < crate
-  require rise >= 1, other_row >= 0
-  require is_in_column(
-    pile,
-    other_row,
-    other_file,
-    file * crate + x + rise,
-    row * crate + y - rise,
-    height_at(pile, row, file) * crate + rise,
-  )
-  claim (is_left_covered(pile, row, file) and y <= crate - x)
-    or (is_right_covered(pile, row, file) and y >= crate - x)
-
-  step = max(row - other_row, other_file - file)
-  prove -1 <= (row - other_row) - (other_file - file) <= 1
-  prove 1 <= step <= row + 1
-  prove height_at(pile, other_row, other_file) >= height_at(pile, row, file) + step
-  prove (covers_left(pile, row, file, step) and y <= crate - x)
-    or (covers_right(pile, row, file, step) and y >= crate - x)
 }
 
 // How many tops show in this way from the front right, in the first `depth` rows.
@@ -195,8 +140,7 @@ spec fn is_quarter_turn(before: Pile, after: Pile) -> Bool {
     }
 }
 
-// Turning the pile and the eye together doesn't change what shows. The lemmas below say so of a
-// top, a ray and a point.
+// Turning the pile and the eye together doesn't change what shows.
 proof fn turn_keeps_tops(before: Pile, after: Pile, corner: Corner, way: Showing) {
   require is_quarter_turn(before, after)
   claim tops(after, moved(corner), way) == tops(before, corner, way)
@@ -260,69 +204,6 @@ proof fn turn_keeps_showing(before: Pile, after: Pile, corner: Corner, row: Int,
     every y in 1..crate {
       is_blocked(before, corner, row, file, x, y)
         == is_blocked(after, moved(corner), file, new_file, crate - y, x)
-    }
-  } by {
-    turn_keeps_ray(before, after, corner, row, file, x, y)
-  }
-
-  prove every x in 1..crate {
-    every y in 1..crate {
-      is_blocked(after, moved(corner), file, new_file, x, y)
-        == is_blocked(before, corner, row, file, y, crate - x)
-    }
-  } by {
-    turn_keeps_ray(before, after, corner, row, file, y, crate - x)
-  }
-}
-
-proof fn turn_keeps_ray(
-  before: Pile,
-  after: Pile,
-  corner: Corner,
-  row: Int,
-  file: Int,
-  x: Int,
-  y: Int,
-) {
-  require is_quarter_turn(before, after),
-    0 <= row < before.floor.depth,
-    0 <= file < before.floor.width
-
-  spec new_file = before.floor.depth - 1 - row
-  claim is_blocked(after, moved(corner), file, new_file, crate - y, x)
-    == is_blocked(before, corner, row, file, x, y)
-
-  prove every rise in 1..=sky {
-    meets_crate(after, moved(corner), file, new_file, crate - y, x, rise)
-      == meets_crate(before, corner, row, file, x, y, rise)
-  } by {
-    turn_keeps_point(
-      before,
-      after,
-      file * crate + x + if corner is :front_right | :back_right { rise } else { -rise },
-      row * crate + y + if corner is :back_left | :back_right { rise } else { -rise },
-      height_at(before, row, file) * crate + rise,
-    )
-  }
-}
-
-proof fn turn_keeps_point(before: Pile, after: Pile, x: Int, y: Int, z: Int) {
-  require is_quarter_turn(before, after)
-
-  spec depth = before.floor.depth
-  claim is_in_pile(after, depth * crate - y, x, z) == is_in_pile(before, x, y, z)
-
-  prove every row in 0..depth {
-    every file in 0..before.floor.width {
-      is_in_column(before, row, file, x, y, z)
-        == is_in_column(after, file, depth - 1 - row, depth * crate - y, x, z)
-    }
-  }
-
-  prove every row in 0..before.floor.width {
-    every file in 0..depth {
-      is_in_column(after, row, file, depth * crate - y, x, z)
-        == is_in_column(before, depth - 1 - file, row, x, y, z)
     }
   }
 }

@@ -120,11 +120,6 @@ proof fn row_is_counted(views: Views, partners: [Int?], lines: Lines, row: Int) 
 
   if not lines.rows.has(row) and partners.find(row) is some(partner) {
     prove lent(views, partners, lines, row, partner) == row_extra(views, row)
-    term_within_sum(
-      views.floor.width,
-      row_extra(views, row),
-      file => lent(views, partners, lines, row, file),
-    )
   }
 }
 
@@ -135,13 +130,4 @@ proof fn file_is_counted(views: Views, partners: [Int?], lines: Lines, file: Int
   claim file_extra(views, partners, file)
       + range_list(0, views.floor.depth).sum(row => lent(views, partners, lines, row, file))
     <= rise(views.front, lines.files, file)
-
-  prove every depth in 0..=views.floor.depth {
-    range_list(0, depth).sum(row => lent(views, partners, lines, row, file))
-      == if partners[file] is some(row) and row < depth {
-        rise(views.front, lines.files, file)
-      } else {
-        0
-      }
-  }
 }
