@@ -27,24 +27,42 @@ It exits with 2 for a request that it can't meet, and with 1 if it can't save a 
 
 ## How far you can trust it
 
-**Proved**
+**Proved, for every pile and size**
 - The views that it works out are the pile's, and a pile's count is the sum of its columns.
-- The "most" pile has exactly those views, and no pile with those views has more crates.
-- Of the four corners, the chosen one has the lowest count of hidden tops. Counting those tops is
-  only tested.
+- The "fewest" and "most" piles both have exactly the puzzle's views, and no pile with those views
+  has fewer crates than the one or more than the other.
+- Solving a puzzle always ends with those two piles. The search for the fewest still checks its own
+  answer as it runs, and it's proved to pass. This assumes that memory and the stack don't run out;
+  the search is at most ten calls deep.
+- No corner hides fewer column tops than the chosen one, and none that ties with it hides fewer in
+  part. The count of hidden tops is right too. "Hidden" means that every ray from the top to a
+  distant eye at that corner meets a crate (src/sight.stet). The rays start a thousandth of a crate
+  apart, and are followed in steps of that size.
+- A set that's made has as many puzzles as were asked for, and no two have the same views. Each has
+  the floor and the height that were asked for, and answers that differ by at least one less than
+  the floor's shorter side. That a set can be made at all is only tested, with a page at every size.
 
-**Checked for every puzzle, before anything is saved**
-- The "fewest" pile has exactly the puzzle's views, and no pile with those views has fewer crates.
-  The search gives a reason along with its pile (src/bounds.stet), and it's proved that only a true
-  minimum can pass the check. That the search always passes is only tested.
+The proofs stop at those piles, counts and corners. Putting them on the page is only tested.
 
 **True by construction**
 - No crate floats, since a pile is nothing but its columns' heights.
-- The code that draws the sheet is given the views, and never a pile.
+- The code that draws the sheet is given the views, and never a pile. The limits in package.stet
+  don't let it call the solvers.
 
 **Only tested**
-- Both counts agree with trying every pile on several small floors, such as 3 by 3 and 3 high.
-- The hidden tops agree with tracing rays to the eye, and with what the drawing really covers.
-- The pages show what was solved. The tests read the views, plans, drawings and counts back from
-  the SVG.
-- A set has no repeats, and a seed gives the same set again.
+
+The tests read the pages back from the SVG. They don't render them, so they can't tell whether
+words overlap or are large enough to read.
+- The sheet shows each puzzle's three views under its number. It has no other words or marks that
+  depend on the puzzle, apart from the size and seed at its foot.
+- The key's count, floor plan and drawing show the pile that was solved, under the same number.
+- The drawing, its caption and the plan's arrow all have the chosen corner. Each crate is drawn
+  where an eye there would see it, the drawing covers just the tops that were counted, and each top
+  in full view has its height on it.
+- A pile is one patch, which reaches all four edges of the floor and covers three fifths of it or
+  more.
+- A seed gives the same set again, and a longer set begins with the same puzzles.
+- Saving replaces pages of the same name, leaves other files alone, and stops at the first failure.
+
+In case a claim says the wrong thing, tests also compare both counts with trying every pile on
+several small floors, such as 3 by 3 and 3 high, and the hidden tops with a separate ray tracer.
