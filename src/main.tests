@@ -1,5 +1,7 @@
 // These tests run the real main on a simulated machine.
-import server/scenarios { CommandResult, check_concurrent, read_file, run_command, write_file }
+import server/scenarios {
+  CommandResult, check_concurrent, read_file, run_command, start_command, write_file,
+}
 import ./key
 import ./reading { groups }
 import ./sheet
@@ -108,6 +110,21 @@ test "if a page can't be saved, it stops there, and lists only those before it" 
     expect failure.stderr.starts_with("crates: \"out/4x3x4-seed7-key-1.svg\": ")
     expect groups(saved("out/4x3x4-seed7-sheet-1.svg"), "view").size == 4 * 3
     expect read_file("out/4x3x4-seed7-sheet-2.svg") is none
+  })
+}
+
+// As in `crates out | head -1`.
+test "every page is saved, even if nobody reads the list" with scenarios {
+  with_tool(() => {
+    tool = start_command("out --seed 7 --count 9")
+    tool.close_output()
+    exit_code = tool.wait_for_exit(10s)
+    for number in 1..=3 {
+      expect read_file("out/4x3x4-seed7-sheet-{number}.svg") is not none
+      expect read_file("out/4x3x4-seed7-key-{number}.svg") is not none
+    }
+
+    expect exit_code == 0 and tool.stderr() == ""
   })
 }
 
