@@ -25,6 +25,9 @@ type Count = Int where it >= 1
 const fresh_seeds = 1_000_000
 
 fn run(options: Options) {
+  // Any other way to print ends the program if nobody is reading, and leaves the set half saved.
+  claim never uses Console.print except [io.write_stdout]
+
   seed = options.seed else u64(Random.below(fresh_seeds))
   recipe = Recipe { width: options.width, depth: options.depth, height: options.height, seed }
   set = puzzles.make_set(recipe, options.count)
