@@ -30,6 +30,7 @@
 - A larger count with the same seed and size begins with the same puzzles.
 - Pages with the same name are replaced, and the folder's other files are left alone. If a save
   fails, the pages before it stay.
+- If the list's reader stops early, as `head` does, every page is still saved, and that's no error.
 - The sheet shows its seed, so a student who has this program could make the key.
 - Several piles may have the fewest crates, and the key shows one of them.
 - If corners tie, the key prefers front right, then front left, back right and back left.

@@ -23,7 +23,8 @@ them in a browser to print them.
 | `--height` | the crates in the tallest column, 2 to 9 | 4 |
 | `--seed` | makes a set again, given the same size. It's at the foot of each page | a new one |
 
-It exits with 2 for a request that it can't meet, and with 1 if it can't save a page.
+It exits with 2 for a request that it can't meet, and with 1 if it can't save a page or print
+the list.
 
 ## How far you can trust it
 
@@ -63,6 +64,7 @@ words overlap or are large enough to read.
   more.
 - A seed gives the same set again, and a longer set begins with the same puzzles.
 - Saving replaces pages of the same name, leaves other files alone, and stops at the first failure.
+- Every page is saved, even if the list can't be printed.
 
 In case a claim says the wrong thing, tests also compare both counts with trying every pile on
 several small floors, such as 3 by 3 and 3 high, and the hidden tops with a separate ray tracer.

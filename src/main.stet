@@ -34,10 +34,16 @@ fn run(options: Options) {
 
   folder = options.folder.path()
   io.make_folders(folder)
+
+  // The pages matter more than their list, so a failure to print it waits until they're saved.
+  var listing_error: io.Error? = none
   booklet.each_page(recipe, set, (name, page) => {
     io.save("{folder}/{name}", page)
-    Console.print(name)
+    io.write_stdout("{name}\n") catch e { listing_error = e }
   })
+
+  // A reader that stops early, as `head` does, has had all that it wanted.
+  if listing_error is some(e) and e.reason is not :closed { fail e }
 }
 
 fn main() -> u8 {
