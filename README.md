@@ -64,6 +64,7 @@ words overlap or are large enough to read.
   more.
 - A seed gives the same set again, and a longer set begins with the same puzzles.
 - Saving replaces pages of the same name, leaves other files alone, and stops at the first failure.
+- Everything is a centimetre or more inside an A4 page, and Chromium prints that on one sheet.
 - Every page is saved, even if the list can't be printed.
 
 In case a claim says the wrong thing, tests also compare both counts with trying every pile on

@@ -113,12 +113,18 @@ pub fn page(heading: Heading, first_number: Int, bands: [Html]) -> Text {
     fill: soft_ink,
   }))
 
-  document: Html = """
-    <svg xmlns="http://www.w3.org/2000/svg" width="210mm" height="297mm" viewBox="0 0 210 297" font-family="Helvetica, Arial, sans-serif" stroke-linejoin="round" stroke-linecap="round">
+  content: Html = """
     <title>{heading.title}</title>
     <rect width="210" height="297" fill="white"/>
-    {parts}</svg>
-
+    {parts}
     """
-  document.xml()
+  "{a4_opening}{content.xml()}</svg>\n"
 }
+
+// A browser takes its paper from `@page`, and not from the picture's size. This is plain text,
+// since an Html can't have a style inside an svg.
+const a4_opening = """
+  <svg xmlns="http://www.w3.org/2000/svg" width="210mm" height="297mm" viewBox="0 0 210 297" font-family="Helvetica, Arial, sans-serif" stroke-linejoin="round" stroke-linecap="round">
+  <style>@page \{ size: A4; margin: 0 }</style>
+
+  """
