@@ -26,6 +26,38 @@ test "the three views face the way that their labels say" {
   expect picture(views[2]) == [".##", "##."]
 }
 
+// With front and back swapped, a student would be solving another puzzle than the key's.
+test "each label is below its view, at the end that it names" (recipe: Recipe) {
+  for view in groups(full_page(recipe).1, "view") {
+    around = frame(view)
+    middle = (around.left + around.right) / 2.0
+    labels = view.filter(shape => shape.starts_with("<text"))
+    for label in labels[1..] {
+      expect 0.0 < number(label, "y") - number(label, "font-size") - around.bottom < 3.0
+      x = number(label, "x")
+      match (words(view)[0][..], words([label])[0][..]) {
+        ("Front", "left") | ("Right side", "front") => expect x < around.left + 0.2
+        ("Front", "right") | ("Right side", "back") => expect x > around.right - 0.2
+        else => expect (x - middle).abs() < 0.2
+      }
+    }
+  }
+}
+
+test "each answer has a box of its own, below its name and clear of the views" (recipe: Recipe) {
+  for band in bands(full_page(recipe).1) {
+    views = frame(groups(band, "view").flat_map(view => view))
+    var taken_down_to = 0.0
+    for answer in groups(band, "answer") {
+      box = frame(answer)
+      baseline = number(answer[0], "y")
+      expect taken_down_to < baseline - number(answer[0], "font-size") and baseline < box.top
+      expect views.right < box.left
+      taken_down_to = box.bottom
+    }
+  }
+}
+
 test "the heavy line goes around the outside, and around a hole" {
   top = groups(page([pile("111/101/111").views()], 1, ""), "view")[2]
   expect top.count(shape => shape.starts_with("<line")) == 12 + 4
