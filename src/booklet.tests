@@ -52,3 +52,15 @@ test "everything is at least a centimetre inside the paper" (recipe: Recipe) {
     }
   }
 }
+
+// The digits on a drawing shrink with its crates, but the plan beside it has them all.
+test "writing is at least 2.4 mm, or 1.3 mm on a drawing's tops" (recipe: Recipe) {
+  for page in full_pages(recipe) {
+    var is_in_drawing = false
+    for line in page.lines() {
+      if line.starts_with("<g ") or line == "</g>" { is_in_drawing = line == "<g class='crates'>" }
+      if not line.starts_with("<text") { continue }
+      expect number(line, "font-size") >= if is_in_drawing { 1.3 } else { 2.4 }
+    }
+  }
+}

@@ -214,3 +214,27 @@ test "heavy lines part columns of different heights, and not those that are leve
   shapes = groups(drawing(pile(plan), :front_right), "crates")[0]
   expect shapes.count(shape => shape.starts_with("<line")) == expected
 }
+
+// A line anywhere else would cross a digit, or look like the edge of a crate that isn't there.
+test "a heavy line is along a top's far edge, or straight down from one end of it" (
+  floor: Floor,
+  tallest: Height,
+  seed: u32,
+  corner: Corner,
+) {
+  // The corners of the polygon that was painted last, from left to right.
+  var top = List<Point>()
+  for shape in groups(drawing(scattered_pile(floor, tallest, seed), corner), "crates")[0] {
+    if shape.starts_with("<polygon") { top = vertices(shape).sorted_by(point => point.x) }
+    if not shape.starts_with("<line") { continue }
+
+    [upper, lower] = [1, 2]
+        .map(end => Point { x: number(shape, "x{end}"), y: number(shape, "y{end}") })
+        .sorted_by(point => point.y)
+      else panic("a line has two ends")
+    farthest = top.sorted_by(point => point.y)[0]
+    expect [top[0], top[3]].any(side => {
+      (upper == farthest and lower == side) or (upper == side and lower.x == side.x)
+    })
+  }
+}
