@@ -48,6 +48,13 @@ test "the seed in a new set's name makes it again" with scenarios {
   })
 }
 
+// Two runs may have the same seed, one time in a million, so this has three.
+test "without a seed, each run makes a new set" with scenarios {
+  with_tool(() => {
+    expect Set.of(["a", "b", "c"].map(folder => run_command(folder).stdout)).size > 1
+  })
+}
+
 test "a number out of range is refused" with scenarios {
   option = each(
     "--count 0",
