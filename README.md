@@ -43,7 +43,8 @@ the list.
   the floor and the height that were asked for, and answers that differ by at least one less than
   the floor's shorter side. That a set can be made at all is only tested, with a page at every size.
 
-The proofs stop at those piles, counts and corners. Putting them on the page is only tested.
+The proofs stop at those piles, counts and corners. Reading the options, and putting the answers on
+the page, are only tested.
 
 **True by construction**
 - No crate floats, since a pile is nothing but its columns' heights.
@@ -52,17 +53,19 @@ The proofs stop at those piles, counts and corners. Putting them on the page is 
 
 **Only tested**
 
-The tests read the pages back from the SVG. They don't render them, so they can't tell whether
-words overlap or are large enough to read.
-- The sheet shows each puzzle's three views under its number. It has no other words or marks that
-  depend on the puzzle, apart from the size and seed at its foot.
+The tests read the pages back from the SVG. They know where words are anchored and their size, but
+not their width, so they can't tell whether long ones overlap.
+- The sheet shows each puzzle's three views under its number, with each label at the end that it
+  names. It has no other words or marks that depend on the puzzle, apart from the size and seed at
+  its foot.
 - The key's count, floor plan and drawing show the pile that was solved, under the same number.
 - The drawing, its caption and the plan's arrow all have the chosen corner. Each crate is drawn
   where an eye there would see it, the drawing covers just the tops that were counted, and each top
   in full view has its height on it.
 - A pile is one patch, which reaches all four edges of the floor and covers three fifths of it or
   more.
-- A seed gives the same set again, and a longer set begins with the same puzzles.
+- A seed gives the same set again, and a longer set begins with the same puzzles. A run with no seed
+  makes a new set.
 - Saving replaces pages of the same name, leaves other files alone, and stops at the first failure.
 - Everything is a centimetre or more inside an A4 page, and Chromium prints that on one sheet.
 - Every page is saved, even if the list can't be printed.
