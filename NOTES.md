@@ -17,7 +17,7 @@
   at the default size, but at 3 by 3 and 3 high, about one set of twelve in ten has such a pair.
   Leaving them out would change the puzzles that some seeds give.
 - **Should `--count` have a limit?** It has none, so a slip of the keyboard can fill the disk: a
-  thousand puzzles of the default size take about 45 MB.
+  thousand puzzles of the default size take about 40 MB.
 
 ## Rules that must always hold
 1. Both piles in the key look exactly like the puzzle from the front, the side and the top.
