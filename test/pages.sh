@@ -1,0 +1,15 @@
+#!/bin/sh
+# With no level and no working, a seed's pages are byte for byte those that a tutor already has.
+set -eu
+
+# Takes a width, a depth, a height, a seed and a count, and the digest of the pages as listed.
+expect_pages() {
+  "$PROGRAM" set --width "$1" --depth "$2" --height "$3" --seed "$4" --count "$5" > listed
+  (cd set && cat $(cat ../listed)) | sha256sum | tee digest
+  grep -q "^$6 " digest
+}
+
+expect_pages 4 3 4 7 12 adeb2f69a29dc52f79d82f80b18fffcb517e90c7c5df13521f747e6db38c4ebf
+expect_pages 9 9 9 1 5 ce2d90c279170c4cc21b7dc42ca78a1360dd17c2a253332cd17a9cbdea36c148
+expect_pages 2 2 2 1 5 7f8f68611a09b4eef08a537e39ce848e6ad419a2cd6d7e2221778cda913dd9bf
+expect_pages 3 7 5 42 4 4ae4383ca66db6cff9703c709ab4243a253b1014d12698fefd1cbbf75d3f0cad
