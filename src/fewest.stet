@@ -7,17 +7,18 @@ part proofs/pairs, proofs/peaks
 
 import ./bounds { Lines, bound, can_share_peak, covering, crates_needed, rise, share_no_peak }
 import ./piles { Height, Pile, Views, casts, crates_in, grid_sum }
+import ./shares { Partners }
 
-// For each file, the row that it shares its peak with.
-type Partners = List<Int?>
+// The pile, and the pairs of lines that share a peak in it.
+pub data Smallest { pile: Pile, partners: Partners }
 
-pub fn smallest_pile(views: Views) -> Pile {
+pub fn smallest_pile(views: Views) -> Smallest {
   proved require any pile: Pile { casts(pile, views) }
   claim terminates
   claim never panics except ["deep recursion"]
-  claim casts(result, views)
+  claim casts(result.pile, views)
   claim every other: Pile {
-    if casts(other, views) { crates_in(result) <= crates_in(other) }
+    if casts(other, views) { crates_in(result.pile) <= crates_in(other) }
   }
 
   // This is all that the search needs of the views being some pile's.
@@ -37,7 +38,7 @@ pub fn smallest_pile(views: Views) -> Pile {
     panic("the smallest pile couldn't be shown to be the smallest")
   }
 
-  pile
+  Smallest { pile, partners }
 }
 
 // Returns a maximum matching, by Kuhn's algorithm.

@@ -2,12 +2,12 @@ import ./most { largest_pile }
 import ./piles { Floor }
 import ./samples { each_pile, pile, scattered_pile }
 
-fn fewest(plan: Str) -> Int { smallest_pile(pile(plan).views()).crate_count() }
+fn fewest(plan: Str) -> Int { smallest_pile(pile(plan).views()).pile.crate_count() }
 
 test "a solid cube needs one peak in each line" { expect fewest("333/333/333") == 9 + 3 * 2 }
 
 test "a row gives up its first file to a row that has no other" {
-  expect smallest_pile(pile("33/30").views()) == pile("13/30")
+  expect smallest_pile(pile("33/30").views()).pile == pile("13/30")
 }
 
 test "lines of one height need a peak each if they cross on an empty square" {
@@ -33,14 +33,14 @@ test "the counts are those that trying every pile finds" {
   })
 
   for _, (views, least, greatest) in counts {
-    expect smallest_pile(views).crate_count() == least
+    expect smallest_pile(views).pile.crate_count() == least
     expect largest_pile(views).crate_count() == greatest
   }
 }
 
 test "the search passes its own checks on any floor" (floor: Floor, tallest: Height, seed: u32) {
   original = scattered_pile(floor, tallest, seed)
-  smallest = smallest_pile(original.views())
+  smallest = smallest_pile(original.views()).pile
   expect smallest.views() == original.views()
   expect smallest.crate_count() <= original.crate_count()
 }

@@ -1,10 +1,17 @@
 // Solved puzzles, and sets of them that are made from a seed.
 import random
 import ./fewest { smallest_pile }
+import ./levels { Level, level_of }
 import ./most { largest_pile }
 import ./piles { Floor, Height, Pile, Views, casts, crates_in, max_height, max_span }
+import ./shares { Partners }
 
-pub type Puzzle { pub readonly views: Views, pub readonly fewest: Pile, pub readonly most: Pile }
+pub type Puzzle {
+  pub readonly views: Views,
+  pub readonly fewest: Pile,
+  pub readonly most: Pile,
+  pub readonly partners: Partners,  // the lines that share a peak in `fewest`
+}
   claim casts(@fewest, @views) and casts(@most, @views)
   // A student can't build a pile that fits the views and is outside the key's range.
   claim every pile: Pile {
@@ -20,8 +27,11 @@ pub fn Puzzle.new(pile: Pile) -> Puzzle {
   claim never panics except ["deep recursion"]
 
   views = pile.views()
-  Puzzle { views, fewest: smallest_pile(views), most: largest_pile(views) }
+  smallest = smallest_pile(views)
+  Puzzle { views, fewest: smallest.pile, most: largest_pile(views), partners: smallest.partners }
 }
+
+pub fn Puzzle.level(self) -> Level { level_of(@views, @partners) }
 
 // If the floor or the pile were just 1 in any direction, only one pile would fit the views.
 pub type Squares = Int where 2 <= it <= max_span

@@ -1,0 +1,42 @@
+// How many columns of each height a pile needs, and how many of those can do two jobs.
+//
+// Each number in the front and side views needs a column that tall in its line. Where a front and
+// a side number are equal, one column on the square between them can serve both, and is *shared*.
+import ./piles { Height, Views, max_height }
+
+// For each file, the row that it shares its peak with.
+pub type Partners = List<Int?>
+
+// Whether the square's front and side numbers are equal, and more than the bottom layer gives.
+pub fn is_crossing(views: Views, row: Int, file: Int) -> Bool {
+  views.front[file] == views.side[row] and views.front[file] >= 2
+}
+
+// How often a height is in the front view and in the side view, and how many shares it has.
+pub data Tally { height: Height, front: Int, side: Int, shared: Int }
+
+pub fn tally(views: Views, partners: Partners, height: Height) -> Tally {
+  var shared = 0
+  for file, partner in partners {
+    if partner is not none and views.front[file] == height { shared += 1 }
+  }
+
+  Tally {
+    height,
+    front: views.front.count(number => number == height),
+    side: views.side.count(number => number == height),
+    shared,
+  }
+}
+
+// Returns a tally for each height of 2 or more in either view, tallest first.
+pub fn tallies(views: Views, partners: Partners) -> List<Tally> {
+  var found = List<Tally>()
+  for height in reverse 2..=max_height {
+    if views.front.has(height) or views.side.has(height) {
+      found.push(tally(views, partners, height))
+    }
+  }
+
+  found
+}
