@@ -27,7 +27,8 @@ None.
 - If 20,000 piles in a row give no new puzzle of the level that's due, the command names any level,
   says how many of that level it found, and saves nothing. 2 by 2 and 2 high has five puzzles: one
   easy and four medium.
-- Every size from 3 each way up has twelve puzzles of each level.
+- Every size from 3 each way up has twelve puzzles of each level. At a height of 2, hard ones are
+  so rare that the command may give up while some are left, most often on a 4 by 4 floor.
 - A larger count with the same seed, size and level begins with the same puzzles. The count has no
   limit.
 - The level that was asked for is in each page's name and at its foot, with the size and the seed.

@@ -1,18 +1,27 @@
 // Splits a set of puzzles into pages, and names their files.
 import ./key
+import ./levels { Grade }
 import ./puzzles { Puzzle, Recipe }
 import ./sheet
 import ./svg { puzzles_per_page }
 
-// Passes each page to `save`, with its file's name. The name has the whole recipe, so that sets
-// can share a folder and a page is never mistaken for one of another set.
-pub fn each_page<E>(recipe: Recipe, set: [Puzzle], save: fn(Str, Str) fails E) {
+// Passes each page to `save`, with its file's name. The name has the whole recipe and any grade, so
+// that sets can share a folder and a page is never mistaken for one of another set.
+pub fn each_page<E>(recipe: Recipe, grade: Grade?, set: [Puzzle], save: fn(Str, Str) fails E) {
   size = "{recipe.width}x{recipe.depth}x{recipe.height}"
-  stem = "{size}-seed{recipe.seed}"
+  (stem, origin) = if grade is some(asked) {
+    (
+      "{size}-{asked.name}-seed{recipe.seed}",
+      "Size {size} · level {asked.name} · seed {recipe.seed}",
+    )
+  } else {
+    ("{size}-seed{recipe.seed}", "Size {size} · seed {recipe.seed}")
+  }
+
   for index, on_page in set.chunks(puzzles_per_page) {
     number = index + 1
     first_puzzle = index * puzzles_per_page + 1
-    footer = "Size {size} · seed {recipe.seed} · page {number}"
+    footer = "{origin} · page {number}"
     views = on_page.map(puzzle => puzzle.views)
     save("{stem}-sheet-{number}.svg", sheet.page(views, first_puzzle, footer))
     save("{stem}-key-{number}.svg", key.page(on_page, first_puzzle, footer))

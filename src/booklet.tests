@@ -4,7 +4,7 @@ import ./reading { attribute, frame, number }
 // Returns a full page of the sheet, and one of the key.
 fn full_pages(recipe: Recipe) -> List<Text> {
   var pages = List<Text>()
-  each_page(recipe, make_set(recipe, 4), (_, page) => pages.push(page))
+  each_page(recipe, none, make_set(recipe, 4), (_, page) => pages.push(page))
   expect pages.size == 2
   pages
 }

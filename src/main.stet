@@ -4,20 +4,24 @@
 import cli
 import io
 import ./booklet
+import ./levels { Grade }
 import ./puzzles { Layers, Recipe, Squares }
 
 // Makes puzzles that show a pile of crates from the front, side and top, and ask for the fewest
 // and most crates that it could have. Saves them in FOLDER, as A4 pages in SVG.
 data Options {
   folder: cli.File,
-  count: Count = 4,    // how many puzzles, at four to a page
+  count: Count = 4,  // how many puzzles, at four to a page
   width: Squares = 4,  // the floor's squares from left to right
   depth: Squares = 3,  // the floor's squares from front to back
   height: Layers = 4,  // the crates in the tallest column
-  seed: u64?,          // make the same set again (without this, each run makes a new one)
+  seed: u64?,  // make the same set again (without this, each run makes a new one)
+  level: Grade?,  // only puzzles of this level (mixed is easy, medium, medium, hard on each page)
 }
 
-Options is cli.Cli { folder as "FOLDER", count as "-n --count" }
+Options is cli.Cli {
+  folder as "FOLDER", count as "-n --count", level as "--level"
+}
 
 type Count = Int where it >= 1
 
@@ -30,14 +34,14 @@ fn run(options: Options) {
 
   seed = options.seed else u64(Random.below(fresh_seeds))
   recipe = Recipe { width: options.width, depth: options.depth, height: options.height, seed }
-  set = puzzles.make_set(recipe, options.count)
+  set = puzzles.make_set(recipe, options.count, options.level)
 
   folder = options.folder.path()
   io.make_folders(folder)
 
   // The pages matter more than their list, so a failure to print it waits until they're saved.
   var listing_error: io.Error? = none
-  booklet.each_page(recipe, set, (name, page) => {
+  booklet.each_page(recipe, options.level, set, (name, page) => {
     io.save("{folder}/{name}", page)
     io.write_stdout("{name}\n") catch e { listing_error = e }
   })
@@ -50,9 +54,13 @@ fn main() -> u8 {
   options = cli.read<Options>("crates") catch e { return cli.report(e) }
   run(options) catch e {
     return match e {
-      puzzles.TooFew { found } => io.report(
+      puzzles.TooFew { found, level: none } => io.report(
         2,
         "crates: found only {found} different puzzles of this size; ask for fewer, or a larger size",
+      )
+      puzzles.TooFew { found, level: some(level) } => io.report(
+        2,
+        "crates: found only {found} different {level.name} puzzles of this size; ask for fewer, or another size",
       )
       io.Error(reason) => io.report(1, "crates: {reason}")
     }

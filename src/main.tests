@@ -138,3 +138,56 @@ test "every page is saved, even if nobody reads the list" with scenarios {
 test "two runs can fill one folder at once" with scenarios {
   with_tool(() => check_concurrent("out --seed 1 -n 1", "out --seed {each(1, 2)} -n 1"))
 }
+
+// The list of these pages, as in "sheet-1 key-1".
+fn listed(stem: Str, pages: Str) -> CommandResult {
+  CommandResult { stdout: pages.words().map(page => "{stem}-{page}.svg\n").join("") }
+}
+
+test "the level asked for is in each page's name and at its foot" with scenarios {
+  grade = each(Grade.all)
+  set = puzzles.make_set(Recipe { width: 4, depth: 3, height: 4, seed: 7 }, 5, grade)
+  stem = "4x3x4-{grade.name}-seed7"
+  with_tool(() => {
+    expect run_command("out --seed 7 --level {grade.name} -n 5")
+      == listed(stem, "sheet-1 key-1 sheet-2 key-2")
+
+    // The sheet is drawn from just the views and the footer, so it has no single puzzle's level.
+    for (number, from, to) in [(1, 0, 4), (2, 4, 5)] {
+      footer = "Size 4x3x4 · level {grade.name} · seed 7 · page {number}"
+      views = set[from..to].map(puzzle => puzzle.views)
+      expect saved("out/{stem}-sheet-{number}.svg") == sheet.page(views, from + 1, footer)
+      expect saved("out/{stem}-key-{number}.svg") == key.page(set[from..to], from + 1, footer)
+    }
+  })
+}
+
+const smallest_size = "--width 2 --depth 2 --height 2 --seed 1"
+
+test "the smallest size has four medium puzzles, and a mixed set of three" with scenarios {
+  (level, count) = each(("medium", 4), ("mixed", 3))
+  with_tool(() => {
+    expect run_command("out {smallest_size} --level {level} -n {count}")
+      == listed("2x2x2-{level}-seed1", "sheet-1 key-1")
+  })
+}
+
+test "a level that runs out is named, and nothing is saved" with scenarios {
+  (level, count, found) = each(("easy", 2, "1 different easy"), ("mixed", 4, "0 different hard"))
+  with_tool(() => {
+    expect run_command("out {smallest_size} --level {level} -n {count}") == CommandResult {
+      exit_code: 2,
+      stderr: "crates: found only {found} puzzles of this size; ask for fewer, or another size\n",
+    }
+
+    expect read_file("out/2x2x2-{level}-seed1-sheet-1.svg") is none
+  })
+}
+
+test "any other level is refused" with scenarios {
+  level = each("tricky", "Hard", "med", "1")
+  with_tool(() => {
+    refusal = run_command("out --seed 7 --level {level}")
+    expect refusal.exit_code == 2 and refusal.stdout == "" and refusal.stderr.contains("--level")
+  })
+}

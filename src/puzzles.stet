@@ -1,7 +1,7 @@
 // Solved puzzles, and sets of them that are made from a seed.
 import random
 import ./fewest { smallest_pile }
-import ./levels { Level, level_of }
+import ./levels { Grade, Level, level_of }
 import ./most { largest_pile }
 import ./piles { Floor, Height, Pile, Views, casts, crates_in, max_height, max_span }
 import ./shares { Partners }
@@ -37,11 +37,12 @@ pub fn Puzzle.level(self) -> Level { level_of(@views, @partners) }
 pub type Squares = Int where 2 <= it <= max_span
 pub type Layers = Int where 2 <= it <= max_height
 
-// Everything that decides which puzzles a set has.
+// Everything that decides which piles are tried for a set.
 pub data Recipe { width: Squares, depth: Squares, height: Layers, seed: u64 }
 
-// The recipe's size ran out of new puzzles after this many.
-pub data TooFew { found: Int }
+// The recipe's size ran out of new puzzles after this many. If a level ran out, only those of that
+// level are counted.
+pub data TooFew { found: Int, level: Level? = none }
 
 // We take it that no new puzzles are left after this many piles in a row have given none.
 const max_misses = 20_000
@@ -62,8 +63,9 @@ spec fn all_differ(set: [Puzzle]) -> Bool {
   }
 }
 
-// Returns `count` different puzzles. A larger count gives the same ones first.
-pub fn make_set(recipe: Recipe, count: Int) -> List<Puzzle> {
+// Returns `count` different puzzles, of any level if there's no grade. A larger count gives the
+// same ones first.
+pub fn make_set(recipe: Recipe, count: Int, grade: Grade? = none) -> List<Puzzle> {
   require count >= 0
   claim if succeeds { result.size == count and all_differ(result) }
   claim if succeeds {
@@ -75,9 +77,15 @@ pub fn make_set(recipe: Recipe, count: Int) -> List<Puzzle> {
     invariant every puzzle in set { is_as_asked(puzzle, recipe) and seen.has(puzzle.views) }
     invariant all_differ(set)
 
-    if misses == max_misses { fail TooFew { found: set.size } }
+    level = grade?.level_at(set.size)
+    if misses == max_misses {
+      fail TooFew { found: set.count(puzzle => has_level(puzzle, level)), level }
+    }
+
     puzzle = Puzzle(random_pile(recipe, edit rng))
-    if seen.has(puzzle.views) or not is_worth_asking(puzzle, recipe) {
+    if seen.has(puzzle.views)
+        or not is_worth_asking(puzzle, recipe)
+        or not has_level(puzzle, level) {
       misses += 1
       continue
     }
@@ -89,6 +97,8 @@ pub fn make_set(recipe: Recipe, count: Int) -> List<Puzzle> {
 
   set
 }
+
+fn has_level(puzzle: Puzzle, level: Level?) -> Bool { level is none or puzzle.level() == level }
 
 // A puzzle has to be as tall as was asked for, with answers that are further apart on a larger
 // floor.

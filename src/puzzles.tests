@@ -1,3 +1,4 @@
+import ./model { level_name }
 import ./samples { pile }
 
 const usual = Recipe { width: 4, depth: 3, height: 4, seed: 1 }
@@ -84,7 +85,7 @@ test "a seed always gives the same puzzles, however many are asked for" {
 test "the smallest size has only five puzzles" {
   smallest = Recipe { width: 2, depth: 2, height: 2, seed: 1 }
   expect make_set(smallest, 5).size == 5
-  expect make_set(smallest, 6) fails TooFew { found: 5 }
+  expect make_set(smallest, 6) fails TooFew { found: 5, level: none }
 }
 
 test "it only gives up after 20,000 misses in a row, and not in all" {
@@ -94,4 +95,48 @@ test "it only gives up after 20,000 misses in a row, and not in all" {
 // A tutor may have only the seed at the foot of an old sheet.
 test "a seed gives the puzzle that it always has" {
   expect make_set(Recipe { ..usual, seed: 7 }, 1)[0].views == pile("0030/3333/4434").views()
+}
+
+fn levels_of(set: [Puzzle]) -> List<Text> { set.map(puzzle => "{level_name(puzzle.views)}") }
+
+// The levels that the ticket asks of a set's first twelve puzzles.
+fn twelve_levels(grade: Grade) -> List<Text> {
+  page = if grade is :mixed { "easy medium medium hard " } else { "{grade.name} ".repeat(4) }
+  page.repeat(3).words().map(word => "{word}")
+}
+
+test "a graded set has its levels, and keeps every other rule" (recipe: Recipe, grade: Grade) {
+  // Smaller sizes may not have the level at all.
+  roomy = Recipe {
+    width: max(recipe.width, 3),
+    depth: max(recipe.depth, 3),
+    height: max(recipe.height, 3),
+    seed: recipe.seed,
+  }
+
+  set = make_set(roomy, 6, grade)
+  expect levels_of(set) == twelve_levels(grade)[..6]
+  expect Set.of(views_of(set)).size == 6
+  for puzzle in set { expect_as_promised(puzzle, roomy) }
+}
+
+// test/levels.sh makes twelve at every size. These are the sizes where each level is rarest.
+test "the rarest levels have twelve puzzles" {
+  (width, depth, height) = each((3, 3, 3), (9, 3, 3), (3, 3, 9), (9, 9, 3))
+  grade = each(Grade.all)
+  set = make_set(Recipe { width, depth, height, seed: 1 }, 12, grade)
+  expect levels_of(set) == twelve_levels(grade)
+  expect Set.of(views_of(set)).size == 12
+}
+
+test "a longer graded set begins with the same puzzles" {
+  (grade, count) = (each(Grade.all), each(1..9))
+  expect views_of(make_set(usual, count, grade)) == views_of(make_set(usual, 9, grade))[..count]
+}
+
+test "when a level runs out, only that level's puzzles are counted" {
+  smallest = Recipe { width: 2, depth: 2, height: 2, seed: 1 }
+  expect make_set(smallest, 2, Grade.easy) fails TooFew { found: 1, level: some(:easy) }
+  expect make_set(smallest, 5, Grade.medium) fails TooFew { found: 4, level: some(:medium) }
+  expect make_set(smallest, 4, Grade.mixed) fails TooFew { found: 0, level: some(:hard) }
 }
