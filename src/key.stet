@@ -3,6 +3,7 @@ import markup
 import ./corners { Corner, best_corner, obstruction }
 import ./isometric
 import ./piles { Pile }
+import ./plans { Grid }
 import ./puzzles { Puzzle }
 import ./svg { Heading, Lettering, Point }
 
@@ -60,49 +61,12 @@ fn viewpoint(pile: Pile, corner: Corner) -> Text {
 
 // The front is at the bottom, as in the sheet's top view, whichever corner the drawing is from.
 fn floor_plan(pile: Pile, corner: Corner, center: Point) -> Html {
-  unit = min(largest_square, plan_size / F64(max(pile.floor.width, pile.floor.depth)))
-  half_width = unit * F64(pile.floor.width) / 2.0
-  half_depth = unit * F64(pile.floor.depth) / 2.0
-  left = center.x - half_width
-  front = center.y + half_depth
-
-  var blanks = List<Html>(), columns = List<Html>()
-  for row, heights in pile.heights {
-    for file, height in heights {
-      top_left = Point { x: left + unit * F64(file), y: front - unit * F64(row + 1) }
-      color = isometric.height_color(height)
-      if height == 0 {
-        blanks.push(svg.rectangle(top_left, unit, unit, color, svg.faint_ink))
-        continue
-      }
-
-      middle = Point { x: top_left.x + unit / 2.0, y: top_left.y + unit / 2.0 }
-      columns.push(svg.rectangle(top_left, unit, unit, color, svg.ink))
-      columns.push(svg.centered_text(middle, "{height}", Lettering { size: min(4.0, unit * 0.72) }))
-    }
-  }
-
-  views = pile.views()
-  note = Lettering { size: 2.8, fill: svg.soft_ink }
-  var margins = List<Html>()
-  for file, height in views.front {
-    at = Point { x: left + unit * (F64(file) + 0.5), y: front + 2.4 }
-    margins.push(svg.centered_text(at, "{height}", note))
-  }
-
-  for row, height in views.side {
-    at = Point { x: center.x + half_width + 2.2, y: front - unit * (F64(row) + 0.5) }
-    margins.push(svg.centered_text(at, "{height}", note))
-  }
-
-  margins.push(svg.centered_text(Point { x: center.x, y: front + 5.8 }, "front", note))
-
-  eye = arrow(corner, center, half_width, half_depth)
-  "{svg.group("plan", blanks + columns)}{svg.group("margins", margins)}{eye}"
+  grid = Grid(pile.floor, center, plan_size, largest_square)
+  "{plans.draw(pile, grid)}{arrow(corner, grid)}"
 }
 
 // Points at the plan's corner from outside it, tip first.
-fn arrow(corner: Corner, center: Point, half_width: F64, half_depth: F64) -> Html {
+fn arrow(corner: Corner, grid: Grid) -> Html {
   (rightward, downward) = match corner {
     :front_right => (1.0, 1.0)
     :front_left => (-1.0, 1.0)
@@ -111,8 +75,8 @@ fn arrow(corner: Corner, center: Point, half_width: F64, half_depth: F64) -> Htm
   }
 
   points = [(1.0, 1.0), (4.6, 2.3), (3.2, 3.2), (2.3, 4.6)].map(((x, y)) => Point {
-    x: center.x + rightward * (half_width + x),
-    y: center.y + downward * (half_depth + y),
+    x: grid.center.x + rightward * (grid.half_width + x),
+    y: grid.center.y + downward * (grid.half_depth + y),
   })
 
   svg.group("arrow", [svg.polygon(points, "#b8402a", "#b8402a")])

@@ -1,33 +1,10 @@
 import ./puzzles { Recipe, make_set }
 import ./rays { clear_rays }
 import ./reading {
-  all_words, attribute, bands, digit_center, frame, groups, number, vertices, words,
+  all_words, attribute, bands, digit_center, digit_in, frame, groups, number, read_plan, vertices,
+  words,
 }
 import ./samples { pile }
-
-// Reads the digits of a floor plan by where they are, as in "310/021", with the bottom row first.
-fn read_plan(shapes: [Text]) -> Text {
-  squares = shapes
-    .filter(shape => shape.starts_with("<rect"))
-    .sorted_by(square => (-number(square, "y"), number(square, "x")))
-  var rows = List<Text>()
-  for row in squares.chunks_by(square => attribute(square, "y")) {
-    rows.push(row.map(square => digit_in(square, shapes)).join(""))
-  }
-
-  rows.join("/")
-}
-
-fn digit_in(square: Str, shapes: [Text]) -> Text {
-  size = number(square, "width")
-  inside = shapes.filter(shape => {
-    shape.starts_with("<text")
-      and 0.0 < number(shape, "x") - number(square, "x") < size
-      and 0.0 < number(shape, "y") - number(square, "y") < size
-  })
-
-  if inside.is_empty() { "0" } else { words(inside).join("") }
-}
 
 test "a worked example" {
   printed = page([Puzzle(pile("330/212"))], 1, "")

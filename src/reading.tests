@@ -79,3 +79,27 @@ pub fn frame(shapes: [Text]) -> Frame {
   ys = points.map(point => point.y).sorted_by(y => y)
   Frame { left: xs[0], right: xs[xs.size - 1], top: ys[0], bottom: ys[ys.size - 1] }
 }
+
+// Reads the digits of a floor plan by where they are, as in "310/021", with the bottom row first.
+pub fn read_plan(shapes: [Text]) -> Text {
+  squares = shapes
+    .filter(shape => shape.starts_with("<rect"))
+    .sorted_by(square => (-number(square, "y"), number(square, "x")))
+  var rows = List<Text>()
+  for row in squares.chunks_by(square => attribute(square, "y")) {
+    rows.push(row.map(square => digit_in(square, shapes)).join(""))
+  }
+
+  rows.join("/")
+}
+
+pub fn digit_in(square: Str, shapes: [Text]) -> Text {
+  size = number(square, "width")
+  inside = shapes.filter(shape => {
+    shape.starts_with("<text")
+      and 0.0 < number(shape, "x") - number(square, "x") < size
+      and 0.0 < number(shape, "y") - number(square, "y") < size
+  })
+
+  if inside.is_empty() { "0" } else { words(inside).join("") }
+}
