@@ -15,6 +15,15 @@ pub fn is_crossing(views: Views, row: Int, file: Int) -> Bool {
 // How often a height is in the front view and in the side view, and how many shares it has.
 pub data Tally { height: Height, front: Int, side: Int, shared: Int }
 
+// Returns how many columns of this height the pile needs.
+pub fn Tally.columns(self) -> Int { @front + @side - @shared }
+
+// Returns how many crates those columns have above the bottom layer.
+pub fn Tally.added(self) -> Int { @columns() * (@height - 1) }
+
+// Returns the tally of a student who takes every crossing to be covered.
+pub fn Tally.ignoring_gaps(self) -> Tally { Tally { ..self, shared: min(@front, @side) } }
+
 pub fn tally(views: Views, partners: Partners, height: Height) -> Tally {
   var shared = 0
   for file, partner in partners {
