@@ -7,4 +7,4 @@ limits src/main.stet
   only src/puzzles may use src/fewest.stet, src/most.stet
   only src/fewest may use src/bounds.stet
   only src/main, src/booklet, src/puzzles may use src/levels.stet
-  only src/main, src/booklet, src/key, src/sums may use src/puzzles.stet
+  only src/main, src/booklet, src/key, src/sums, src/working may use src/puzzles.stet

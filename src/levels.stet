@@ -1,6 +1,6 @@
 // How hard a puzzle is, which depends on what the gaps in its top view do to the fewest.
 import ./piles { Views }
-import ./shares { Partners, is_crossing, tallies }
+import ./shares { Partners, tallies, uncovered_crossings }
 
 pub table Level | title: Str {
   easy          | "Easy"
@@ -29,11 +29,5 @@ pub fn level_of(views: Views, partners: Partners) -> Level {
     return :hard
   }
 
-  for row, squares in views.top {
-    for file, is_covered in squares {
-      if is_crossing(views, row, file) and not is_covered { return :medium }
-    }
-  }
-
-  :easy
+  if uncovered_crossings(views).is_empty() { :easy } else { :medium }
 }

@@ -10,6 +10,7 @@ pub type Span = Int where 1 <= it <= max_span
 pub type Height = Int where 0 <= it <= max_height
 
 pub data Floor { width: Span, depth: Span }
+pub data Square { row: Int, file: Int }
 
 // A pile is just the height of each column, as `heights[row][file]`, so no crate can float.
 pub data Pile { floor: Floor, heights: List<List<Height>> }

@@ -2,14 +2,36 @@
 //
 // Each number in the front and side views needs a column that tall in its line. Where a front and
 // a side number are equal, one column on the square between them can serve both, and is *shared*.
-import ./piles { Height, Views, max_height }
+import ./piles { Height, Square, Views, max_height }
 
 // For each file, the row that it shares its peak with.
 pub type Partners = List<Int?>
 
 // Whether the square's front and side numbers are equal, and more than the bottom layer gives.
-pub fn is_crossing(views: Views, row: Int, file: Int) -> Bool {
+fn is_crossing(views: Views, row: Int, file: Int) -> Bool {
   views.front[file] == views.side[row] and views.front[file] >= 2
+}
+
+// Returns the crossings that the top view leaves bare, where no column can be shared.
+pub fn uncovered_crossings(views: Views) -> List<Square> {
+  var found = List<Square>()
+  for row, squares in views.top {
+    for file, is_covered in squares {
+      if is_crossing(views, row, file) and not is_covered { found.push(Square { row, file }) }
+    }
+  }
+
+  found
+}
+
+// Returns a square for each share. Lines of height 1 are paired too, but that saves no crates.
+pub fn shared_squares(views: Views, partners: Partners) -> List<Square> {
+  var found = List<Square>()
+  for file, partner in partners {
+    if partner is some(row) and is_crossing(views, row, file) { found.push(Square { row, file }) }
+  }
+
+  found
 }
 
 // How often a height is in the front view and in the side view, and how many shares it has.

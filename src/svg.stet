@@ -7,8 +7,8 @@ pub data Point { x: F64, y: F64 }
 pub const puzzles_per_page = 4
 pub const left_margin = 14.0
 pub const right_margin = 196.0
-const first_band_top = 37.0
-const band_height = 61.0
+const instruction_spacing = 5.0
+const last_band_bottom = 281.0
 
 pub const ink = "#2b2622"
 pub const soft_ink = "#6f675e"
@@ -47,6 +47,13 @@ pub fn line(from: Point, to: Point, stroke: Str, thickness: F64) -> Html {
     """
 }
 
+pub fn circle(center: Point, radius: F64, stroke: Str, thickness: F64) -> Html {
+  """
+    <circle cx="{mm(center.x)}" cy="{mm(center.y)}" r="{mm(radius)}" fill="none" stroke="{stroke}" stroke-width="{mm(thickness)}"/>
+
+    """
+}
+
 pub data Lettering {
   size: F64,
   anchor: Anchor = :middle,
@@ -72,7 +79,7 @@ pub fn centered_text(center: Point, words: Str, style: Lettering) -> Html {
 pub fn group(name: Str, parts: [Html]) -> Html { "<g class='{name}'>\n{parts}</g>\n" }
 
 // What a page says besides its puzzles.
-pub data Heading { title: Str, aside: Str, instructions: [Str; 2], footer: Str }
+pub data Heading { title: Str, aside: Str, instructions: List<Text>, footer: Str }
 
 // Each band is one puzzle, drawn as if its top were at 0. They're numbered from `first_number`.
 pub fn page(heading: Heading, first_number: Int, bands: [Html]) -> Text {
@@ -91,10 +98,13 @@ pub fn page(heading: Heading, first_number: Int, bands: [Html]) -> Text {
   }))
 
   for index, sentence in heading.instructions {
-    at = Point { x: left_margin, y: 26.5 + 5.0 * F64(index) }
+    at = Point { x: left_margin, y: 26.5 + instruction_spacing * F64(index) }
     parts.push(text(at, sentence, Lettering { size: 3.3, anchor: :start }))
   }
 
+  // The bands divide up the room that the instructions leave.
+  first_band_top = 27.0 + instruction_spacing * F64(heading.instructions.size)
+  band_height = (last_band_bottom - first_band_top) / F64(puzzles_per_page)
   for index, band in bands {
     rule = line(Point { x: left_margin, y: 0.0 }, Point { x: right_margin, y: 0.0 }, faint_ink, 0.3)
     number = text(Point { x: left_margin, y: 7.0 }, "{first_number + index}", Lettering {
