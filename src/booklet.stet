@@ -4,10 +4,17 @@ import ./levels { Grade }
 import ./puzzles { Puzzle, Recipe }
 import ./sheet
 import ./svg { puzzles_per_page }
+import ./working
 
 // Passes each page to `save`, with its file's name. The name has the whole recipe and any grade, so
 // that sets can share a folder and a page is never mistaken for one of another set.
-pub fn each_page<E>(recipe: Recipe, grade: Grade?, set: [Puzzle], save: fn(Str, Str) fails E) {
+pub fn each_page<E>(
+  recipe: Recipe,
+  grade: Grade?,
+  set: [Puzzle],
+  with_working: Bool,
+  save: fn(Str, Str) fails E,
+) {
   size = "{recipe.width}x{recipe.depth}x{recipe.height}"
   (stem, origin) = if grade is some(asked) {
     (
@@ -25,5 +32,8 @@ pub fn each_page<E>(recipe: Recipe, grade: Grade?, set: [Puzzle], save: fn(Str, 
     views = on_page.map(puzzle => puzzle.views)
     save("{stem}-sheet-{number}.svg", sheet.page(views, first_puzzle, footer))
     save("{stem}-key-{number}.svg", key.page(on_page, first_puzzle, footer))
+    if with_working {
+      save("{stem}-working-{number}.svg", working.page(on_page, first_puzzle, footer))
+    }
   }
 }

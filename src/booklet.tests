@@ -1,11 +1,11 @@
 import ./puzzles { make_set }
 import ./reading { attribute, frame, number }
 
-// Returns a full page of the sheet, and one of the key.
+// Returns a full page each of the sheet, the key and the working.
 fn full_pages(recipe: Recipe) -> List<Text> {
   var pages = List<Text>()
-  each_page(recipe, none, make_set(recipe, 4), (_, page) => pages.push(page))
-  expect pages.size == 2
+  each_page(recipe, none, make_set(recipe, 4), true, (_, page) => pages.push(page))
+  expect pages.size == 3
   pages
 }
 
@@ -24,6 +24,10 @@ fn extremes(shape: Str) -> List<(F64, F64)> {
   match shape.cut(' ').0 {
     "<text" => [(number(shape, "x"), number(shape, "y"))]
     "<line" => [1, 2].map(end => (number(shape, "x{end}"), number(shape, "y{end}")))
+    "<circle" => [-1.0, 1.0].map(way => {
+      reach = way * number(shape, "r")
+      (number(shape, "cx") + reach, number(shape, "cy") + reach)
+    })
     "<rect" | "<polygon" => {
       around = frame(["{shape}"])
       [(around.left, around.top), (around.right, around.bottom)]

@@ -11,12 +11,13 @@ import ./puzzles { Layers, Recipe, Squares }
 // and most crates that it could have. Saves them in FOLDER, as A4 pages in SVG.
 data Options {
   folder: cli.File,
-  count: Count = 4,  // how many puzzles, at four to a page
+  count: Count = 4,    // how many puzzles, at four to a page
   width: Squares = 4,  // the floor's squares from left to right
   depth: Squares = 3,  // the floor's squares from front to back
   height: Layers = 4,  // the crates in the tallest column
-  seed: u64?,  // make the same set again (without this, each run makes a new one)
-  level: Grade?,  // only puzzles of this level (mixed is easy, medium, medium, hard on each page)
+  seed: u64?,          // make the same set again (without this, each run makes a new one)
+  working: Bool,       // add a page after each key that shows how to reach its answers
+  level: Grade?,       // how hard the puzzles are, where mixed is easy, medium, medium, hard
 }
 
 Options is cli.Cli {
@@ -41,7 +42,7 @@ fn run(options: Options) {
 
   // The pages matter more than their list, so a failure to print it waits until they're saved.
   var listing_error: io.Error? = none
-  booklet.each_page(recipe, options.level, set, (name, page) => {
+  booklet.each_page(recipe, options.level, set, options.working, (name, page) => {
     io.save("{folder}/{name}", page)
     io.write_stdout("{name}\n") catch e { listing_error = e }
   })

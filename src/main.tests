@@ -3,8 +3,9 @@ import server/scenarios {
   CommandResult, check_concurrent, read_file, run_command, start_command, write_file,
 }
 import ./key
-import ./reading { groups }
+import ./reading { groups, words }
 import ./sheet
+import ./working
 
 fn with_tool(scene: fn()) {
   scenarios.run(main, autostart: false, files: [("notes.txt", "mine")], scene)
@@ -189,5 +190,40 @@ test "any other level is refused" with scenarios {
   with_tool(() => {
     refusal = run_command("out --seed 7 --level {level}")
     expect refusal.exit_code == 2 and refusal.stdout == "" and refusal.stderr.contains("--level")
+  })
+}
+
+const three_pages = "sheet-1 key-1 working-1 sheet-2 key-2 working-2 sheet-3 key-3 working-3"
+
+test "the working comes after each key, and has the same puzzles" with scenarios {
+  set = puzzles.make_set(Recipe { width: 4, depth: 3, height: 4, seed: 7 }, 11)
+  with_tool(() => {
+    expect run_command("out --seed 7 --working -n 11") == listed("4x3x4-seed7", three_pages)
+    for (number, from, to) in [(1, 0, 4), (2, 4, 8), (3, 8, 11)] {
+      expect saved("out/4x3x4-seed7-working-{number}.svg")
+        == working.page(set[from..to], from + 1, "Size 4x3x4 · seed 7 · page {number}")
+    }
+  })
+}
+
+test "the working changes no other page" with scenarios {
+  options = "--seed 7 -n 5" + each("", " --level mixed")
+  with_tool(() => {
+    names = run_command("plain {options}").stdout
+    expect names.lines().size == 4 and run_command("out {options} --working").exit_code == 0
+    for name in names.lines() { expect saved("out/{name}") == saved("plain/{name}") }
+  })
+}
+
+test "a mixed set's working has each page's levels in order" with scenarios {
+  with_tool(() => {
+    expect run_command("out --width 9 --depth 9 --height 9 --seed 1 --level mixed --working -n 12")
+      == listed("9x9x9-mixed-seed1", three_pages)
+    for number in 1..=3 {
+      page = saved("out/9x9x9-mixed-seed1-working-{number}.svg")
+      expect groups(page, "level").flat_map(level => words(level))
+        == ["Easy", "Medium", "Medium", "Hard"]
+      expect page.contains(">Size 9x9x9 · level mixed · seed 1 · page {number}<")
+    }
   })
 }

@@ -7,7 +7,7 @@ if ! command -v chromium > /dev/null; then
   exit 0
 fi
 
-"$PROGRAM" set --seed 7 > listed
+"$PROGRAM" set --seed 7 --working > listed
 for page in $(cat listed); do
   # Chromium's sandbox can't start in a container, and it only opens the page that we just made.
   chromium --headless --no-sandbox --user-data-dir="$PWD/profile" --print-to-pdf="$page.pdf" \

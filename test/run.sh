@@ -10,3 +10,8 @@ ls large | sort > saved
 sort listed | diff - saved
 test "$(grep -c sheet saved)" = 50
 test "$(grep -c key saved)" = 50
+
+"$PROGRAM" graded --width 9 --depth 9 --height 9 --count 200 --seed 3 --level mixed --working > listed
+ls graded | sort > saved
+sort listed | diff - saved
+test "$(grep -c working saved)" = 50
