@@ -3,11 +3,14 @@
 // It has one crate on each covered square, and a peak in each row and file. Crates are saved
 // wherever one column is the peak of both, so we pair as many rows with files as we can. Taking the
 // first pairs that fit isn't enough, because gaps in the top view rule some pairs out.
-part proofs/pairs, proofs/peaks
+part proofs/best, proofs/pairs, proofs/peaks
 
 import ./bounds { Lines, bound, can_share_peak, covering, crates_needed, rise, share_no_peak }
 import ./piles { Height, Pile, Views, casts, crates_in, grid_sum }
-import ./shares { Partners }
+import ./shares {
+  Partners, is_best_sharing, is_paired, is_paired_outside, is_sharing, lines_outside,
+  pairs_need_rows, shares_in,
+}
 
 // The pile, and the pairs of lines that share a peak in it.
 pub data Smallest { pile: Pile, partners: Partners }
@@ -20,6 +23,8 @@ pub fn smallest_pile(views: Views) -> Smallest {
   claim every other: Pile {
     if casts(other, views) { crates_in(result.pile) <= crates_in(other) }
   }
+
+  claim is_best_sharing(views, result.partners)
 
   // This is all that the search needs of the views being some pile's.
   prove has_room_for_peaks(views)
@@ -34,10 +39,12 @@ pub fn smallest_pile(views: Views) -> Smallest {
 
   // Both checks are proved to pass. They stay, since a wrong key is worse than none.
   if pile.views() != views { panic("the smallest pile doesn't cast its views") }
-  if crates_needed(views, unshared_lines(views, partners)) != pile.crate_count() {
+  unshared = unshared_lines(views, partners)
+  if crates_needed(views, unshared) != pile.crate_count() {
     panic("the smallest pile couldn't be shown to be the smallest")
   }
 
+  proof pairs_are_best(views, partners, unshared)
   Smallest { pile, partners }
 }
 

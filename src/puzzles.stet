@@ -4,7 +4,7 @@ import ./fewest { smallest_pile }
 import ./levels { Grade, Level, level_of }
 import ./most { largest_pile }
 import ./piles { Floor, Height, Pile, Views, casts, crates_in, max_height, max_span }
-import ./shares { Partners }
+import ./shares { Partners, is_best_sharing }
 
 pub type Puzzle {
   pub readonly views: Views,
@@ -17,6 +17,7 @@ pub type Puzzle {
   claim every pile: Pile {
     if casts(pile, @views) { crates_in(@fewest) <= crates_in(pile) <= crates_in(@most) }
   }
+  claim is_best_sharing(@views, @partners)
 
 // Returns the puzzle that this pile's views pose.
 pub fn Puzzle.new(pile: Pile) -> Puzzle {

@@ -2,6 +2,8 @@
 //
 // Each number in the front and side views needs a column that tall in its line. Where a front and
 // a side number are equal, one column on the square between them can serve both, and is *shared*.
+part proofs/shares
+
 import ./piles { Height, Square, Views, max_height }
 
 // For each file, the row that it shares its peak with.

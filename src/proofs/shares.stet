@@ -1,0 +1,104 @@
+// What shares are, and the proof that adding crates up by height gives the same as adding them up
+// by line.
+part of shares
+
+// Each file's partner meets it on a covered square and has the same number, and no row is used
+// twice.
+pub spec fn is_sharing(views: Views, partners: [Int?]) -> Bool {
+  partners.size == views.floor.width
+    and every file in 0..partners.size {
+      if partners[file] is some(row) {
+        0 <= row < views.floor.depth
+          and views.top[row][file]
+          and views.side[row] == views.front[file]
+      }
+    }
+    and every row in 0..views.floor.depth { partners.count(partner => partner == row) <= 1 }
+}
+
+pub spec fn is_paired(partners: [Int?], file: Int) -> Bool {
+  0 <= file < partners.size and partners[file] is not none
+}
+
+pub spec fn shares_in(views: Views, partners: [Int?], height: Int) -> Int {
+  range_list(0, views.floor.width)
+    .count(file => views.front[file] == height and is_paired(partners, file))
+}
+
+// No other way to share has more columns of any height.
+pub spec fn is_best_sharing(views: Views, partners: [Int?]) -> Bool {
+  is_sharing(views, partners) and every other: Partners {
+    every height: Height {
+      if is_sharing(views, other) {
+        shares_in(views, other, height) <= shares_in(views, partners, height)
+      }
+    }
+  }
+}
+
+// How many lines of this height there are, apart from those that are left out.
+pub spec fn lines_outside(outline: [Height], left_out: Set<Int>, height: Int) -> Int {
+  range_list(0, outline.size).count(line => outline[line] == height and not left_out.has(line))
+}
+
+// Whether the file has this height, and is paired with a row that isn't left out.
+pub spec fn is_paired_outside(
+  views: Views,
+  partners: [Int?],
+  left_out: Set<Int>,
+  height: Int,
+  file: Int,
+) -> Bool {
+  0 <= file < views.floor.width
+    and file < partners.size
+    and views.front[file] == height
+    and partners[file] is some(row)
+    and not left_out.has(row)
+}
+
+// Each of those files has a row of its own.
+pub proof fn pairs_need_rows(views: Views, partners: [Int?], left_out: Set<Int>, height: Int) {
+  require is_sharing(views, partners)
+  claim range_list(0, views.floor.width)
+      .count(file => is_paired_outside(views, partners, left_out, height, file))
+    <= lines_outside(views.side, left_out, height)
+
+  rows = range_list(0, views.floor.depth)
+  files = range_list(0, views.floor.width)
+  prove every row in 0..views.floor.depth {
+    files.sum(file => pairing(views, partners, left_out, height, row, file))
+      <= Int(views.side[row] == height and not left_out.has(row))
+  } by {
+    prove files.sum(file => pairing(views, partners, left_out, height, row, file))
+      <= partners.count(partner => partner == row)
+  }
+
+  prove every file in 0..views.floor.width {
+    Int(is_paired_outside(views, partners, left_out, height, file))
+      <= rows.sum(row => pairing(views, partners, left_out, height, row, file))
+  } by {
+    if is_paired_outside(views, partners, left_out, height, file)
+        and partners[file] is some(partner) {
+      prove pairing(views, partners, left_out, height, partner, file) == 1
+    }
+  }
+
+  sum_by_rows_or_columns(
+    rows,
+    files,
+    (row, file) => pairing(views, partners, left_out, height, row, file),
+    row => files.sum(file => pairing(views, partners, left_out, height, row, file)),
+    file => rows.sum(row => pairing(views, partners, left_out, height, row, file)),
+  )
+}
+
+spec fn pairing(
+  views: Views,
+  partners: [Int?],
+  left_out: Set<Int>,
+  height: Int,
+  row: Int,
+  file: Int,
+) -> Int {
+  Int(is_paired_outside(views, partners, left_out, height, file) and partners[file] == row)
+}
