@@ -1,7 +1,7 @@
 // Solved puzzles, and sets of them that are made from a seed.
 import random
 import ./fewest { smallest_pile }
-import ./levels { Grade, Level, level_of }
+import ./levels { Grade, Level, is_of_level, level_of }
 import ./most { largest_pile }
 import ./piles { Floor, Height, Pile, Views, casts, crates_in, max_height, max_span }
 import ./shares { Partners, is_best_sharing }
@@ -58,6 +58,25 @@ spec fn is_as_asked(puzzle: Puzzle, recipe: Recipe) -> Bool {
     and (spread + 1 >= recipe.width or spread + 1 >= recipe.depth)
 }
 
+// The puzzle at this position in a set has the level that the grade asks for.
+spec fn is_as_graded(puzzle: Puzzle, position: Int, grade: Grade?) -> Bool {
+  level: Level = match grade {
+    none => return true
+    some(:easy) => :easy
+    some(:medium) => :medium
+    some(:hard) => :hard
+    some(:mixed) => if position % 4 == 0 {
+      :easy
+    } else if position % 4 == 3 {
+      :hard
+    } else {
+      :medium
+    }
+  }
+
+  is_of_level(puzzle.views, puzzle.partners, level)
+}
+
 spec fn all_differ(set: [Puzzle]) -> Bool {
   every later in 0..set.size {
     every earlier in 0..later { set[earlier].views != set[later].views }
@@ -73,10 +92,15 @@ pub fn make_set(recipe: Recipe, count: Int, grade: Grade? = none) -> List<Puzzle
     every puzzle in result { is_as_asked(puzzle, recipe) }
   }
 
+  claim if succeeds {
+    every position, puzzle in result { is_as_graded(puzzle, position, grade) }
+  }
+
   var rng = random.new(recipe.seed), set = List<Puzzle>(), seen = Set<Views>(), misses = 0
   while set.size < count {
     invariant every puzzle in set { is_as_asked(puzzle, recipe) and seen.has(puzzle.views) }
     invariant all_differ(set)
+    invariant every position, puzzle in set { is_as_graded(puzzle, position, grade) }
 
     level = grade?.level_at(set.size)
     if misses == max_misses {

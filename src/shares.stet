@@ -4,7 +4,7 @@
 // a side number are equal, one column on the square between them can serve both, and is *shared*.
 part proofs/shares
 
-import ./piles { Height, Square, Views, max_height }
+import ./piles { Height, Square, Views, max_height, max_span }
 
 // For each file, the row that it shares its peak with.
 pub type Partners = List<Int?>
@@ -16,6 +16,13 @@ fn is_crossing(views: Views, row: Int, file: Int) -> Bool {
 
 // Returns the crossings that the top view leaves bare, where no column can be shared.
 pub fn uncovered_crossings(views: Views) -> List<Square> {
+  claim every square in result { is_uncovered_crossing(views, square.row, square.file) }
+  claim every row in 0..views.floor.depth {
+    every file in 0..views.floor.width {
+      if is_uncovered_crossing(views, row, file) { result.has(Square { row, file }) }
+    }
+  }
+
   var found = List<Square>()
   for row, squares in views.top {
     for file, is_covered in squares {
@@ -37,7 +44,9 @@ pub fn shared_squares(views: Views, partners: Partners) -> List<Square> {
 }
 
 // How often a height is in the front view and in the side view, and how many shares it has.
-pub data Tally { height: Height, front: Int, side: Int, shared: Int }
+pub data Tally { height: Height, front: Count, side: Count, shared: Count }
+
+type Count = Int where 0 <= it <= max_span
 
 // Returns how many columns of this height the pile needs.
 pub fn Tally.columns(self) -> Int { @front + @side - @shared }
@@ -48,9 +57,17 @@ pub fn Tally.added(self) -> Int { @columns() * (@height - 1) }
 // Returns the tally of a student who takes every crossing to be covered.
 pub fn Tally.ignoring_gaps(self) -> Tally { Tally { ..self, shared: min(@front, @side) } }
 
-pub fn tally(views: Views, partners: Partners, height: Height) -> Tally {
+fn tally(views: Views, partners: Partners, height: Height) -> Tally {
+  proved require is_sharing(views, partners)
+  claim result.height == height and is_tally_of(views, partners, result)
+  claim result.shared <= result.front and result.shared <= result.side
+
+  proof shares_are_limited(views, partners, height)
   var shared = 0
   for file, partner in partners {
+    invariant shared == range_list(0, file)
+      .count(done => views.front[done] == height and is_paired(partners, done))
+
     if partner is not none and views.front[file] == height { shared += 1 }
   }
 
@@ -64,11 +81,14 @@ pub fn tally(views: Views, partners: Partners, height: Height) -> Tally {
 
 // Returns a tally for each height of 2 or more in either view, tallest first.
 pub fn tallies(views: Views, partners: Partners) -> List<Tally> {
+  proved require is_sharing(views, partners)
+  claim are_tallies_of(views, partners, result)
+  claim every tally in result { tally.shared <= tally.front and tally.shared <= tally.side }
+
   var found = List<Tally>()
-  for height in reverse 2..=max_height {
-    if views.front.has(height) or views.side.has(height) {
-      found.push(tally(views, partners, height))
-    }
+  for height in reverse 2..max_height + 1 {
+    counted = tally(views, partners, height)
+    if counted.front + counted.side > 0 { found.push(counted) }
   }
 
   found

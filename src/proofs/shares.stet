@@ -102,3 +102,43 @@ spec fn pairing(
 ) -> Int {
   Int(is_paired_outside(views, partners, left_out, height, file) and partners[file] == row)
 }
+
+proof fn shares_are_limited(views: Views, partners: [Int?], height: Int) {
+  require is_sharing(views, partners)
+  claim shares_in(views, partners, height) <= times_in(views.front, height)
+  claim shares_in(views, partners, height) <= times_in(views.side, height)
+
+  pairs_need_rows(views, partners, Set(), height)
+}
+
+pub spec fn times_in(outline: [Height], height: Int) -> Int {
+  range_list(0, outline.size).count(line => outline[line] == height)
+}
+
+// The tally has the views' counts for its height, and as many shares as `partners` gives it.
+pub spec fn is_tally_of(views: Views, partners: [Int?], tally: Tally) -> Bool {
+  tally.front == times_in(views.front, tally.height)
+    and tally.side == times_in(views.side, tally.height)
+    and tally.shared == shares_in(views, partners, tally.height)
+}
+
+// There's a tally for each height of 2 or more in either view and for no other, tallest first.
+pub spec fn are_tallies_of(views: Views, partners: [Int?], found: [Tally]) -> Bool {
+  (every tally in found {
+    tally.height >= 2 and tally.front + tally.side > 0 and is_tally_of(views, partners, tally)
+  })
+    and (every at in 1..found.size { found[at].height < found[at - 1].height })
+    and every height in 2..=max_height {
+      if times_in(views.front, height) + times_in(views.side, height) > 0 {
+        any tally in found { tally.height == height }
+      }
+    }
+}
+
+pub spec fn is_uncovered_crossing(views: Views, row: Int, file: Int) -> Bool {
+  0 <= row < views.floor.depth
+    and 0 <= file < views.floor.width
+    and views.front[file] == views.side[row]
+    and views.side[row] >= 2
+    and not views.top[row][file]
+}
