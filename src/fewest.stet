@@ -8,8 +8,8 @@ part proofs/best, proofs/pairs, proofs/peaks
 import ./bounds { Lines, bound, can_share_peak, covering, crates_needed, rise, share_no_peak }
 import ./piles { Height, Pile, Views, casts, crates_in, grid_sum }
 import ./shares {
-  Partners, is_best_sharing, is_paired, is_paired_outside, is_sharing, lines_outside,
-  pairs_need_rows, shares_in,
+  Partners, covered_squares, crates_above, is_best_sharing, is_paired, is_paired_outside,
+  is_sharing, lines_outside, pairs_need_rows, shares_in,
 }
 
 // The pile, and the pairs of lines that share a peak in it.
@@ -25,6 +25,7 @@ pub fn smallest_pile(views: Views) -> Smallest {
   }
 
   claim is_best_sharing(views, result.partners)
+  claim crates_in(result.pile) == covered_squares(views) + crates_above(views, result.partners, 2)
 
   // This is all that the search needs of the views being some pile's.
   prove has_room_for_peaks(views)
@@ -45,6 +46,8 @@ pub fn smallest_pile(views: Views) -> Smallest {
   }
 
   proof pairs_are_best(views, partners, unshared)
+  proof peaks_are_needed(views, partners, unshared)
+  proof stacked_by_height(views, partners)
   Smallest { pile, partners }
 }
 

@@ -52,7 +52,11 @@ type Count = Int where 0 <= it <= max_span
 pub fn Tally.columns(self) -> Int { @front + @side - @shared }
 
 // Returns how many crates those columns have above the bottom layer.
-pub fn Tally.added(self) -> Int { @columns() * (@height - 1) }
+pub fn Tally.added(self) -> Int {
+  claim result == adds(self, @shared)
+
+  @columns() * (@height - 1)
+}
 
 // Returns the tally of a student who takes every crossing to be covered.
 pub fn Tally.ignoring_gaps(self) -> Tally { Tally { ..self, shared: min(@front, @side) } }
@@ -84,10 +88,14 @@ pub fn tallies(views: Views, partners: Partners) -> List<Tally> {
   proved require is_sharing(views, partners)
   claim are_tallies_of(views, partners, result)
   claim every tally in result { tally.shared <= tally.front and tally.shared <= tally.side }
+  claim result.sum(tally => adds(tally, tally.shared)) == crates_above(views, partners, 2)
 
   var found = List<Tally>()
   for height in reverse 2..max_height + 1 {
+    invariant found.sum(tally => adds(tally, tally.shared)) == crates_above(views, partners, height)
+
     counted = tally(views, partners, height)
+    proof one_more_height(views, partners, counted)
     if counted.front + counted.side > 0 { found.push(counted) }
   }
 

@@ -1,6 +1,8 @@
 // The sums that lead to a puzzle's two answers, as the working gives them.
+import ./levels { is_of_level }
+import ./piles { crates_in }
 import ./puzzles { Puzzle }
-import ./shares { Tally, tallies }
+import ./shares { Tally, adds, are_tallies_of, covered_squares, tallies }
 
 pub data Sums {
   bottom_layer: Int,
@@ -13,9 +15,30 @@ pub data Sums {
 
 // The totals come from adding up their terms, and not from counting the key's piles.
 pub fn Sums.new(puzzle: Puzzle) -> Sums {
+  claim result.bottom_layer == covered_squares(puzzle.views)
+  claim are_tallies_of(puzzle.views, puzzle.partners, result.heights)
+  claim result.fewest
+    == result.bottom_layer + result.heights.sum(tally => adds(tally, tally.shared))
+  claim result.fewest == crates_in(puzzle.fewest)
+  claim result.rows.size == puzzle.most.heights.size
+    and every row, crates in result.rows { crates == puzzle.most.heights[row].sum() }
+  claim result.most == result.rows.sum() and result.most == crates_in(puzzle.most)
+
+  // A puzzle is hard exactly when a student who ignores the gaps gets too few.
+  spec careless =
+    result.bottom_layer + result.heights.sum(tally => adds(tally, min(tally.front, tally.side)))
+  claim is_of_level(puzzle.views, puzzle.partners, :hard) == (careless < crates_in(puzzle.fewest))
+  claim if result.ignoring_gaps is some(count) {
+    count == careless and count < result.fewest
+  } else {
+    careless == result.fewest
+  }
+
   bottom_layer = puzzle.views.top.sum(row => row.count(is_covered => is_covered))
   heights = tallies(puzzle.views, puzzle.partners)
+  proof gaps_cost_crates(heights)
   rows = puzzle.most.heights.map(row => row.sum())
+  prove rows.sum() == puzzle.most.crate_count()
   ignoring_gaps = bottom_layer + heights.sum(tally => tally.ignoring_gaps().added())
   Sums {
     bottom_layer,
@@ -51,3 +74,19 @@ fn height_line(tally: Tally) -> Text {
 }
 
 fn addition(terms: [Int]) -> Text { terms.map(term => "{term}").join(" + ") }
+
+// Every share that's lost costs a crate or more, and none is ever gained.
+proof fn gaps_cost_crates(heights: [Tally]) {
+  require every tally in heights {
+    tally.height >= 2 and tally.shared <= min(tally.front, tally.side)
+  }
+
+  decreases heights.size
+
+  spec careless = heights.sum(tally => adds(tally, min(tally.front, tally.side)))
+  spec careful = heights.sum(tally => adds(tally, tally.shared))
+  claim careless <= careful
+  claim (careless < careful) == any tally in heights { tally.shared < min(tally.front, tally.side) }
+
+  if heights.size > 0 { gaps_cost_crates(heights[..heights.size - 1]) }
+}

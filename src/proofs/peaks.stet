@@ -131,3 +131,13 @@ proof fn file_is_counted(views: Views, partners: [Int?], lines: Lines, file: Int
       + range_list(0, views.floor.depth).sum(row => lent(views, partners, lines, row, file))
     <= rise(views.front, lines.files, file)
 }
+
+// The working counts the same crates as were stacked.
+proof fn stacked_by_height(views: Views, partners: [Int?]) {
+  require partners.size == views.floor.width
+  claim stacked(views, partners, views.floor.depth, views.floor.width)
+    == covered_squares(views) + crates_above(views, partners, 2)
+
+  prove covered_squares(views)
+    == grid_sum(views.floor.depth, views.floor.width, (row, file) => covering(views, row, file))
+}

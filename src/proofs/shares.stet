@@ -142,3 +142,70 @@ pub spec fn is_uncovered_crossing(views: Views, row: Int, file: Int) -> Bool {
     and views.side[row] >= 2
     and not views.top[row][file]
 }
+
+// The crates above the bottom layer in the peaks that are at least `least` tall: one peak for each
+// row, and one for each file that doesn't share a row's.
+pub spec fn crates_above(views: Views, partners: [Int?], least: Int) -> Int {
+  range_list(0, views.floor.depth)
+      .sum(row => if views.side[row] >= least { views.side[row] - 1 } else { 0 })
+    + range_list(0, views.floor.width).sum(file => {
+      if views.front[file] >= least and not is_paired(partners, file) {
+        views.front[file] - 1
+      } else {
+        0
+      }
+    })
+}
+
+pub spec fn covered_squares(views: Views) -> Int {
+  views.top.sum(row => row.count(is_covered => is_covered))
+}
+
+// The crates that a tally's columns add, if it has this many shares.
+pub spec fn adds(tally: Tally, shared: Int) -> Int {
+  (tally.front + tally.side - shared) * (tally.height - 1)
+}
+
+proof fn one_more_height(views: Views, partners: [Int?], tally: Tally) {
+  require is_tally_of(views, partners, tally)
+  claim crates_above(views, partners, tally.height)
+    == crates_above(views, partners, tally.height + 1) + adds(tally, tally.shared)
+
+  rows_of_one_height(views, tally.height, views.floor.depth)
+  files_of_one_height(views, partners, tally.height, views.floor.width)
+}
+
+proof fn rows_of_one_height(views: Views, height: Int, depth: Int) {
+  require 0 <= depth <= views.floor.depth
+  decreases depth
+
+  spec rows = range_list(0, depth)
+  claim rows.sum(row => if views.side[row] >= height { views.side[row] - 1 } else { 0 })
+    == rows.sum(row => if views.side[row] >= height + 1 { views.side[row] - 1 } else { 0 })
+      + rows.count(row => views.side[row] == height) * (height - 1)
+
+  if depth > 0 { rows_of_one_height(views, height, depth - 1) }
+}
+
+proof fn files_of_one_height(views: Views, partners: [Int?], height: Int, width: Int) {
+  require 0 <= width <= views.floor.width
+  decreases width
+
+  spec files = range_list(0, width)
+  claim files.sum(file => if views.front[file] >= height and not is_paired(partners, file) {
+    views.front[file] - 1
+  } else {
+    0
+  })
+    == files.sum(file => if views.front[file] >= height + 1 and not is_paired(partners, file) {
+      views.front[file] - 1
+    } else {
+      0
+    })
+      + (
+        files.count(file => views.front[file] == height)
+          - files.count(file => views.front[file] == height and is_paired(partners, file))
+      ) * (height - 1)
+
+  if width > 0 { files_of_one_height(views, partners, height, width - 1) }
+}
