@@ -8,8 +8,8 @@ part proofs/best, proofs/pairs, proofs/peaks
 import ./bounds { Lines, bound, can_share_peak, covering, crates_needed, rise, share_no_peak }
 import ./piles { Height, Pile, Views, casts, crates_in, grid_sum }
 import ./shares {
-  Partners, covered_squares, crates_above, is_best_sharing, is_paired, is_paired_outside,
-  is_sharing, lines_outside, pairs_need_rows, shares_in,
+  Partners, covered_squares, crates_above, has_shared_columns, is_best_sharing, is_paired,
+  is_paired_outside, is_sharing, lines_outside, only_partner, pairs_need_rows, shares_in,
 }
 
 // The pile, and the pairs of lines that share a peak in it.
@@ -25,6 +25,7 @@ pub fn smallest_pile(views: Views) -> Smallest {
   }
 
   claim is_best_sharing(views, result.partners)
+  claim has_shared_columns(views, result.partners, result.pile.heights)
   claim crates_in(result.pile) == covered_squares(views) + crates_above(views, result.partners, 2)
 
   // This is all that the search needs of the views being some pile's.
@@ -135,7 +136,7 @@ fn find_partner(views: Views, row: Int, edit partners: Partners, edit tried: Set
 fn stack_peaks(views: Views, partners: Partners) -> Pile {
   proved require has_room_for_peaks(views) and is_maximum(views, partners)
   claim never panics
-  claim casts(result, views)
+  claim casts(result, views) and has_shared_columns(views, partners, result.heights)
   claim crates_in(result) <= stacked(views, partners, views.floor.depth, views.floor.width)
 
   var heights = views.top.map(row => row.map(is_covered => Height(if is_covered { 1 } else { 0 })))
@@ -156,6 +157,8 @@ fn stack_peaks(views: Views, partners: Partners) -> Pile {
   for file, height in views.front {
     invariant is_inside(views, heights)
     invariant total(heights) <= stacked(views, partners, views.floor.depth, file)
+
+    invariant has_shared_columns(views, partners, heights)
 
     // Columns only grow here, so each row keeps its peak.
     invariant every row in 0..views.floor.depth { row_reaches(heights, row, views.side[row]) }

@@ -4,7 +4,7 @@ import ./fewest { smallest_pile }
 import ./levels { Grade, Level, is_of_level, level_of }
 import ./most { largest_pile }
 import ./piles { Floor, Height, Pile, Views, casts, crates_in, max_height, max_span }
-import ./shares { Partners, covered_squares, crates_above, is_best_sharing }
+import ./shares { Partners, covered_squares, crates_above, has_shared_columns, is_best_sharing }
 
 pub type Puzzle {
   pub readonly views: Views,
@@ -19,6 +19,7 @@ pub type Puzzle {
   }
   // The partners have every height's shares, and account for each crate in the smallest pile.
   claim is_best_sharing(@views, @partners)
+    and has_shared_columns(@views, @partners, @fewest.heights)
   claim crates_in(@fewest) == covered_squares(@views) + crates_above(@views, @partners, 2)
 
 // Returns the puzzle that this pile's views pose.

@@ -35,8 +35,25 @@ pub fn uncovered_crossings(views: Views) -> List<Square> {
 
 // Returns a square for each share. Lines of height 1 are paired too, but that saves no crates.
 pub fn shared_squares(views: Views, partners: Partners) -> List<Square> {
+  proved require is_sharing(views, partners)
+  claim every square in result { is_share(views, partners, square) }
+  claim are_in_different_lines(result)
+  claim every height in 2..=max_height {
+    result.count(square => views.front.get(square.file) == Height(height))
+      == shares_in(views, partners, height)
+  }
+
+  proof partners_differ(views, partners)
   var found = List<Square>()
   for file, partner in partners {
+    invariant every square in found { is_share(views, partners, square) and square.file < file }
+    invariant are_in_different_lines(found)
+    invariant every height in 2..=max_height {
+      found.count(square => views.front.get(square.file) == Height(height))
+        == range_list(0, file)
+          .count(done => views.front[done] == height and is_paired(partners, done))
+    }
+
     if partner is some(row) and is_crossing(views, row, file) { found.push(Square { row, file }) }
   }
 

@@ -1,9 +1,9 @@
 // The pages that show why each puzzle's answers are what they are.
 import markup
-import ./piles { Square }
+import ./piles { Height, Square, max_height }
 import ./plans { Grid }
 import ./puzzles { Puzzle }
-import ./shares { shared_squares, uncovered_crossings }
+import ./shares { are_in_different_lines, shared_squares, shares_in, uncovered_crossings }
 import ./sums { Sums }
 import ./svg { Lettering, Point }
 
@@ -42,9 +42,34 @@ fn band(puzzle: Puzzle) -> Html {
 
 fn marked_plan(puzzle: Puzzle) -> Html {
   grid = Grid(puzzle.views.floor, plan_center, plan_size, largest_square)
-  rings = shared_squares(puzzle.views, puzzle.partners).map(square => ring(grid, square))
+  rings = ringed_squares(puzzle).map(square => ring(grid, square))
   crosses = uncovered_crossings(puzzle.views).map(square => cross(grid, square))
   "{plans.draw(puzzle.fewest, grid)}{svg.group("rings", rings)}{svg.group("crosses", crosses)}"
+}
+
+// The square is a crossing, and the key's smallest pile has a column there that serves both
+// numbers.
+spec fn is_shared_column(puzzle: Puzzle, square: Square) -> Bool {
+  views = puzzle.views
+  if not (0 <= square.row < views.floor.depth and 0 <= square.file < views.floor.width) {
+    return false
+  }
+
+  height = puzzle.fewest.heights[square.row][square.file]
+  height >= 2 and height == views.front[square.file] and height == views.side[square.row]
+}
+
+fn ringed_squares(puzzle: Puzzle) -> List<Square> {
+  claim every square in result { is_shared_column(puzzle, square) }
+  claim are_in_different_lines(result)
+
+  // Each height has as many rings as its line of the sums has shares.
+  claim every height in 2..=max_height {
+    result.count(square => puzzle.views.front.get(square.file) == Height(height))
+      == shares_in(puzzle.views, puzzle.partners, height)
+  }
+
+  shared_squares(puzzle.views, puzzle.partners)
 }
 
 // Both marks are in plain ink, and differ in shape, so that they survive a photocopier.

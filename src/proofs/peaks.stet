@@ -60,13 +60,6 @@ spec fn stacked(views: Views, partners: [Int?], depth: Int, width: Int) -> Int {
     + range_list(0, width).sum(file => file_extra(views, partners, file))
 }
 
-proof fn only_partner(partners: [Int?], row: Int) {
-  require times_paired(partners, row) <= 1
-  claim every file in 0..partners.size {
-    if partners[file] == row { partners.find(row) == file }
-  }
-}
-
 // A row's peak, if it's shared with this file and the file is one of the lines.
 spec fn lent(views: Views, partners: [Int?], lines: Lines, row: Int, file: Int) -> Int {
   is_lent = 0 <= file < partners.size and partners[file] == row and lines.files.has(file)

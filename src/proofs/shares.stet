@@ -209,3 +209,52 @@ proof fn files_of_one_height(views: Views, partners: [Int?], height: Int, width:
 
   if width > 0 { files_of_one_height(views, partners, height, width - 1) }
 }
+
+// Wherever two lines are paired, the pile has a column as tall as their number.
+pub spec fn has_shared_columns(views: Views, partners: [Int?], heights: [List<Height>]) -> Bool {
+  every file in 0..partners.size {
+    if partners[file] is some(row) {
+      0 <= row < heights.size
+        and file < heights[row].size
+        and file < views.front.size
+        and heights[row][file] == views.front[file]
+    }
+  }
+}
+
+pub proof fn only_partner(partners: [Int?], row: Int) {
+  require partners.count(partner => partner == row) <= 1
+  claim every file in 0..partners.size {
+    if partners[file] == row { partners.find(row) == file }
+  }
+}
+
+proof fn partners_differ(views: Views, partners: [Int?]) {
+  require is_sharing(views, partners)
+  claim every later in 0..partners.size {
+    every earlier in 0..later {
+      partners[later] is none or partners[earlier] != partners[later]
+    }
+  }
+
+  prove every file in 0..partners.size {
+    if partners[file] is some(row) { partners.find(row) == file }
+  } by {
+    if partners[file] is some(row) { only_partner(partners, row) }
+  }
+}
+
+pub spec fn is_share(views: Views, partners: [Int?], square: Square) -> Bool {
+  0 <= square.file < views.floor.width
+    and square.file < partners.size
+    and partners[square.file] == square.row
+    and views.front[square.file] >= 2
+}
+
+pub spec fn are_in_different_lines(squares: [Square]) -> Bool {
+  every later in 0..squares.size {
+    every earlier in 0..later {
+      squares[earlier].row != squares[later].row and squares[earlier].file != squares[later].file
+    }
+  }
+}
