@@ -148,6 +148,7 @@ fn stack_peaks(views: Views, partners: Partners) -> Pile {
       if partners[file] is some(done) and done < row { heights[done][file] == views.front[file] }
     }
 
+    // The row has at most one partner, so its peak goes on the square that they share.
     proof only_partner(partners, row)
     if height == 0 { continue }
     file = partners.find(row) else hiding_place(views.top[row], views.front, height)
@@ -162,6 +163,8 @@ fn stack_peaks(views: Views, partners: Partners) -> Pile {
 
     // Columns only grow here, so each row keeps its peak.
     invariant every row in 0..views.floor.depth { row_reaches(heights, row, views.side[row]) }
+
+    // A file has its peak once we've passed it, or from the start if it shares a row's.
     invariant every other in 0..views.floor.width {
       if other < file or partners[other] is not none {
         file_reaches(heights, other, views.front[other])

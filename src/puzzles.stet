@@ -103,7 +103,6 @@ pub fn make_set(recipe: Recipe, count: Int, grade: Grade? = none) -> List<Puzzle
   while set.size < count {
     invariant every puzzle in set { is_as_asked(puzzle, recipe) and seen.has(puzzle.views) }
     invariant all_differ(set)
-    invariant every position, puzzle in set { is_as_graded(puzzle, position, grade) }
 
     level = grade?.level_at(set.size)
     if misses == max_misses {

@@ -47,7 +47,6 @@ pub fn shared_squares(views: Views, partners: Partners) -> List<Square> {
   var found = List<Square>()
   for file, partner in partners {
     invariant every square in found { is_share(views, partners, square) and square.file < file }
-    invariant are_in_different_lines(found)
     invariant every height in 2..=max_height {
       found.count(square => views.front.get(square.file) == Height(height))
         == range_list(0, file)

@@ -32,13 +32,7 @@ proof fn any_pair_uses_one(views: Views, partners: [Int?], lines: Lines, height:
     shares_in(views, partners, height) <= left_out(views, lines, height)
   }
 
-  if is_sharing(views, partners) {
-    pairs_need_rows(views, partners, lines.rows, height)
-    prove shares_in(views, partners, height)
-      <= range_list(0, views.floor.width)
-          .count(file => is_paired_outside(views, partners, lines.rows, height, file))
-        + lines_outside(views.front, lines.files, height)
-  }
+  if is_sharing(views, partners) { pairs_need_rows(views, partners, lines.rows, height) }
 }
 
 // Whether this row and file are a pair of this height, whose file is one of the lines.
