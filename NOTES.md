@@ -28,7 +28,8 @@ None.
   says how many of that level it found, and saves nothing. 2 by 2 and 2 high has five puzzles: one
   easy and four medium.
 - Every size from 3 each way up has twelve puzzles of each level. At a height of 2, hard ones are
-  so rare that the command may give up while some are left, most often on a 4 by 4 floor.
+  so rare that the command may give up while some are left, most often on a 4 by 4 floor. It found
+  none at that height on a floor with a side under 4, and a 2 by 2 floor has none at any height.
 - A larger count with the same seed, size and level begins with the same puzzles. The count has no
   limit.
 - The level that was asked for is in each page's name and at its foot, with the size and the seed.

@@ -9,7 +9,8 @@ draws both of those piles in three dimensions, beside floor plans that give each
     stet build -o tmp/crates
     tmp/crates practice                                  # four new puzzles
     tmp/crates practice --count 12 --seed 7              # the same twelve every time
-    tmp/crates practice --width 3 --depth 3 --height 3   # easier ones
+    tmp/crates practice --width 3 --depth 3 --height 3   # smaller ones
+    tmp/crates practice --level mixed --working          # easy to hard, with the sums shown
 
 It saves A4 pages as SVG in the folder that you name, four puzzles to a page, and lists them:
 `4x3x4-seed7-sheet-1.svg` is for the student, and `4x3x4-seed7-key-1.svg` has its answers. Open
@@ -21,10 +22,48 @@ them in a browser to print them.
 | `--width` | the floor's squares from left to right, 2 to 9 | 4 |
 | `--depth` | the floor's squares from front to back, 2 to 9 | 3 |
 | `--height` | the crates in the tallest column, 2 to 9 | 4 |
-| `--seed` | makes a set again, given the same size. It's at the foot of each page | a new one |
+| `--seed` | makes a set again, given the same size and level. It's at the foot of each page | a new one |
+| `--level` | `easy`, `medium` or `hard`, or `mixed` for easy, medium, medium, hard on each page | any level |
+| `--working` | adds a page after each key that shows how to reach its answers | off |
 
 It exits with 2 for a request that it can't meet, and with 1 if it can't save a page or print
 the list.
+
+The count has no limit, so mind the disk: a thousand puzzles take about 40 MB at the default size
+and 220 MB at the largest, or 45 and 240 with `--working`. Large sizes also have small digits. At 9
+by 9 and 9 high, those on the key's drawings are under 4 points, so read the floor plan, whose digits
+are about 7.
+
+## Levels and the working
+
+Each number in the front and side views needs a column that tall in its line. A *crossing* is a
+square whose two numbers are equal, and 2 or more. If the top view covers it, one *shared* column
+there can serve both. A height's *shares* are the most shared columns that it can have with no two
+in one line.
+
+| Level | The gaps in the top view |
+|-|-|
+| easy | leave no crossing uncovered |
+| medium | uncover a crossing, but cost no share |
+| hard | leave some height with fewer shares than both its front numbers and its side numbers, so a student who ignores them gets too few |
+
+The level that you ask for is in each page's name, as in `4x3x4-hard-seed7-sheet-1.svg`, and at its
+foot. Every size from 3 each way up has twelve puzzles of each level. If a level runs out, the
+command says how many it found, and saves nothing.
+
+A page of working, such as `4x3x4-seed7-working-1.svg`, gives each puzzle's level and the key's
+"fewest" floor plan, with a ring for each share and a cross on each uncovered crossing. Beside it
+are the sums:
+
+    Bottom layer: 10
+    Height 4: 1 front + 2 side − 1 shared = 2, adding 2 × 3 = 6
+    Height 3: 1 front + 1 side − 0 shared = 2, adding 2 × 2 = 4
+    Height 2: 1 front + 0 side − 0 shared = 1, adding 1 × 1 = 1
+    Fewest: 10 + 6 + 4 + 1 = 21
+    Most: 10 + 10 + 4 = 24
+    Ignoring the gaps gives 19
+
+"Most" adds that pile's rows from front to back, and only a hard puzzle has the last line.
 
 ## How far you can trust it
 
@@ -42,26 +81,42 @@ the list.
 - A set that's made has as many puzzles as were asked for, and no two have the same views. Each has
   the floor and the height that were asked for, and answers that differ by at least one less than
   the floor's shorter side. That a set can be made at all is only tested, with a page at every size.
+- Each puzzle in a graded set has the level asked for, and a mixed set goes easy, medium, medium,
+  hard. The shares that decide a level are the most that each height can have.
+- A puzzle is hard exactly when ignoring the gaps gives too few, and just those puzzles have that
+  count in their working.
+- The working has the right front, side and shared counts for each height of 2 or more in either
+  view, tallest first. Its sums come to the key's fewest and most.
+- The squares chosen for rings have shared columns in the key's "fewest" pile. No two are in one
+  line, and each height has as many as its shares. Those chosen for crosses are exactly the
+  uncovered crossings.
 
-The proofs stop at those piles, counts and corners. Reading the options, and putting the answers on
-the page, are only tested.
+The proofs stop at those piles, counts, corners and squares. Reading the options, and putting the
+answers, sums and marks on the page, are only tested.
 
 **True by construction**
 - No crate floats, since a pile is nothing but its columns' heights.
 - The code that draws the sheet is given the views, and never a pile. The limits in package.stet
-  don't let it call the solvers.
+  don't let it call the solvers, or ask for a puzzle's level.
 
 **Only tested**
 
 The tests read the pages back from the SVG. They know where words are anchored and their size, but
-not their width, so they can't tell whether long ones overlap.
+not their width, so on the sheet and the key they can't tell whether long ones overlap.
 - The sheet shows each puzzle's three views under its number, with each label at the end that it
-  names. It has no other words or marks that depend on the puzzle, apart from the size and seed at
-  its foot.
+  names. It has no other words or marks that depend on the puzzle, apart from the size, the seed
+  and the level asked for at its foot.
 - The key's count, floor plan and drawing show the pile that was solved, under the same number.
 - The drawing, its caption and the plan's arrow all have the chosen corner. Each crate is drawn
   where an eye there would see it, the drawing covers just the tops that were counted, and each top
   in full view has its height on it.
+- The working shows its puzzle's level, the key's plan and the sums, with each ring and cross on its
+  square, in dark ink. Chromium finds nothing overlapping on a page of it at each size.
+- Twelve puzzles of each level can be made at every size from 3 each way up. That's tried with one
+  seed. When it was measured, the rarest level was about one pile in a hundred, and the command
+  tries 20,000 before it gives up.
+- `--working` changes no other page. Without it or `--level`, four sample sets are byte for byte
+  what they were before those options.
 - A pile is one patch, which reaches all four edges of the floor and covers three fifths of it or
   more.
 - A seed gives the same set again, and a longer set begins with the same puzzles. A run with no seed
@@ -72,3 +127,4 @@ not their width, so they can't tell whether long ones overlap.
 
 In case a claim says the wrong thing, tests also compare both counts with trying every pile on
 several small floors, such as 3 by 3 and 3 high, and the hidden tops with a separate ray tracer.
+They compare the levels, sums and rings with trying every way to share.
