@@ -1,7 +1,11 @@
 # Notes
 
 ## Open questions about the spec
-None.
+- Should `--same-corner` leave puzzles out? In about 3 puzzles in 10 at the default size, and over
+  half at the largest, no corner is best for both piles. The ticket doesn't lift rule 5, and calls
+  such a set a set of its own, so it passes over those puzzles. Keeping them would mean drawing one
+  pile from a corner that hides more of it. About half of those at the default size would only
+  half-hide more tops, which rule 5 allows, but "today's order" for ties is taken to forbid.
 
 ## Rules that must always hold
 1. Both piles in the key look exactly like the puzzle from the front, the side and the top.
@@ -10,12 +14,16 @@ None.
 4. What's printed is the puzzle that was solved: the sheet shows its views, and the key's drawing,
    floor plan and count all show the same pile.
 5. No other corner would hide fewer column tops than the one that the key draws from.
-6. The student's sheet gives away nothing but the three views, and the set's size, seed and
-   `--level`. It never names a single puzzle's level.
+6. The student's sheet gives away nothing but the three views, and the set's size, seed, `--level`
+   and `--same-corner`. It never names a single puzzle's level.
 7. Every puzzle has the level asked for, and a hard one is exactly one where ignoring the top view's
    gaps gives too few.
 8. The working's sums are right, and end at the key's fewest and most.
 9. Each ring is on a shared column of the key's pile, no two in one line, and as many as the sums say.
+10. With `--same-corner`, a puzzle's two drawings, captions and arrows all have the same corner.
+    Rule 5 still holds for each pile.
+11. The same seed, size and options make the same set again, and a longer one begins with the same
+    puzzles.
 
 ## Other rules that a user would notice
 - The side view is from the right, so the front is on its left. Top views and floor plans have the
@@ -24,15 +32,16 @@ None.
   edges of the floor, covers at least three fifths of it, and is exactly as tall as was asked for.
 - The two answers always differ, by at least one less than the floor's shorter side.
 - No two puzzles in a set have the same views. A turned or mirrored puzzle isn't a repeat.
-- If 20,000 piles in a row give no new puzzle of the level that's due, the command names any level,
-  says how many of that level it found, and saves nothing. 2 by 2 and 2 high has five puzzles: one
-  easy and four medium.
-- Every size from 3 each way up has twelve puzzles of each level. At a height of 2, hard ones are
-  so rare that the command may give up while some are left, most often on a 4 by 4 floor. It found
-  none at that height on a floor with a side under 4, and a 2 by 2 floor has none at any height.
-- A larger count with the same seed, size and level begins with the same puzzles. The count has no
-  limit.
-- The level that was asked for is in each page's name and at its foot, with the size and the seed.
+- If 20,000 piles in a row give no new puzzle of the level that's due, the command names any level
+  and `--same-corner`, says how many such puzzles it found, and saves nothing. 2 by 2 and 2 high has
+  five puzzles, with or without `--same-corner`: one easy and four medium.
+- Every size from 3 each way up has twelve puzzles of each level, with or without `--same-corner`.
+  At a height of 2, hard ones are so rare that the command may give up while some are left, most
+  often on a 4 by 4 floor. It found none at that height on a floor with a side under 4, and a 2 by 2
+  floor has none at any height.
+- The count has no limit.
+- Each page's name and foot have the size, any level that was asked for, "same corner" if that was,
+  and the seed, in that order.
 - `--working` changes no other page. Its page comes after each key, and has a line for each height
   of 2 or more in either view, tallest first. "Most" adds that pile's rows from front to back.
 - Only a hard puzzle's working says what ignoring the gaps gives, which is the fewest recounted as
@@ -42,8 +51,11 @@ None.
   fails, the pages before it stay.
 - If the list's reader stops early, as `head` does, every page is still saved, and that's no error.
 - Several piles may have the fewest crates, and the key shows one of them.
-- Each pile has its own best corner, so a puzzle's two drawings may face different ways.
+- Without `--same-corner`, each pile has its own best corner, so a puzzle's two drawings may face
+  different ways. With it, a set has only puzzles where one corner is best, or ties for best, for
+  both piles. So the same seed may give other puzzles with the option than without.
 - A top counts as hidden when none of it shows. Of corners that hide as many, the best has the
   fewest half-hidden tops.
 - If corners still tie, the key prefers front right, then front left, back right and back left.
+  With `--same-corner`, it takes the first of those that's best for both piles.
 - A drawing's caption says how many tops it hides, and only tops in full view show their height.
