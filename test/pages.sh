@@ -1,10 +1,11 @@
 #!/bin/sh
-# With no level and no working, a seed's pages are byte for byte those that a tutor already has.
+# Without --same-corner, a seed's pages are byte for byte those that a tutor already has.
 set -eu
 
-# Takes a width, a depth, a height, a seed and a count, and the digest of the pages as listed.
+# Takes a width, a depth, a height, a seed and a count, and the digest of the pages as listed. Any
+# other options come last.
 expect_pages() {
-  "$PROGRAM" set --width "$1" --depth "$2" --height "$3" --seed "$4" --count "$5" > listed
+  "$PROGRAM" set --width "$1" --depth "$2" --height "$3" --seed "$4" --count "$5" ${7-} > listed
   (cd set && cat $(cat ../listed)) | sha256sum | tee digest
   grep -q "^$6 " digest
 }
@@ -13,3 +14,7 @@ expect_pages 4 3 4 7 12 adeb2f69a29dc52f79d82f80b18fffcb517e90c7c5df13521f747e6d
 expect_pages 9 9 9 1 5 ce2d90c279170c4cc21b7dc42ca78a1360dd17c2a253332cd17a9cbdea36c148
 expect_pages 2 2 2 1 5 7f8f68611a09b4eef08a537e39ce848e6ad419a2cd6d7e2221778cda913dd9bf
 expect_pages 3 7 5 42 4 4ae4383ca66db6cff9703c709ab4243a253b1014d12698fefd1cbbf75d3f0cad
+expect_pages 4 3 4 8 12 64d5a24d17f518fb9dc32c0137b45870c9570bb51f2f7b18a0669a2eb57ff8c1 \
+  "--level hard"
+expect_pages 6 5 7 1 9 bd02f3cb4ba9d454080f158422147e41e69497b8aa39a4dafb6256dabbfe27f7 \
+  "--level mixed --working"
