@@ -31,6 +31,15 @@ pub fn best_corner(pile: Pile) -> Corner {
   }) else panic("a floor has corners")
 }
 
+// Returns the first corner that's best for both piles, if any is.
+pub fn best_shared_corner(one: Pile, other: Pile) -> Corner? {
+  least_for_one = obstruction(one, best_corner(one))
+  least_for_other = obstruction(other, best_corner(other))
+  Corner.all.first_where(corner => {
+    obstruction(one, corner) == least_for_one and obstruction(other, corner) == least_for_other
+  })
+}
+
 pub fn obstruction(pile: Pile, corner: Corner) -> Obstruction {
   claim result.hidden == tops(pile, corner, :hidden)
   claim result.half_hidden == tops(pile, corner, :in_part)

@@ -1,19 +1,6 @@
 import ./piles { Height }
-import ./rays { clear_rays }
+import ./rays { best_by_rays, obstruction_by_rays }
 import ./samples { pile, scattered_pile }
-
-fn obstruction_by_rays(subject: Pile, corner: Corner) -> Obstruction {
-  var found = Obstruction { hidden: 0, half_hidden: 0 }
-  for row, heights in subject.heights {
-    for file, height in heights {
-      if height == 0 { continue }
-      seen = clear_rays(subject, corner, row, file)
-      if seen == 0 { found.hidden += 1 } else if seen < 4 { found.half_hidden += 1 }
-    }
-  }
-
-  found
-}
 
 test "hidden tops are those that no ray reaches" (floor: Floor, tallest: Height, seed: u32) {
   subject = scattered_pile(floor, tallest, seed)
@@ -35,6 +22,40 @@ test "the best corner is the one opposite a tower" {
 }
 
 test "ties go to the front right" { expect best_corner(pile("22/22")) == :front_right }
+
+// These are the fewest and the most in puzzle 3 of seed 7.
+test "a pile gives up a tie, to share the other's best corner" {
+  (fewest, most) = (pile("1101/1401/1131"), pile("1101/1401/1331"))
+  expect best_corner(fewest) == :front_left and best_corner(most) == :front_right
+  expect best_shared_corner(fewest, most) == Corner.front_left
+  expect best_shared_corner(most, fewest) == Corner.front_left
+}
+
+test "no corner is shared if either pile would show less from it" {
+  expect best_shared_corner(pile("11/31"), pile("13/11")) is none
+
+  // In puzzle 7 of seed 7, the back left hides no more of either pile, but half-hides more of one.
+  expect best_shared_corner(pile("1144/0311/0021"), pile("1344/0333/0022")) is none
+}
+
+test "shared corners that tie go front right, front left, back right, back left" {
+  level = pile("22/22")
+  expect best_shared_corner(level, level) == Corner.front_right
+  expect best_shared_corner(level, pile("12/21")) == Corner.front_right
+  expect best_shared_corner(level, pile("21/12")) == Corner.front_left
+  expect best_shared_corner(level, pile("33/11")) == Corner.back_right
+  expect best_shared_corner(level, pile("13/11")) == Corner.back_left
+}
+
+test "the shared corner is the first that rays find best for both piles" (
+  floor: Floor,
+  tallest: Height,
+  seeds: (u32, u32),
+) {
+  (one, other) = (scattered_pile(floor, tallest, seeds.0), scattered_pile(floor, tallest, seeds.1))
+  expect best_shared_corner(one, other)
+    == best_by_rays(one).first_where(corner => best_by_rays(other).has(corner))
+}
 
 test "turning doesn't mirror a pile" {
   expect turned(pile("123/456"), :front_left) == pile("41/52/63")

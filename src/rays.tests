@@ -1,6 +1,31 @@
 // What an eye at a corner can see, found by following rays to it.
-import ./corners { Corner }
+import ./corners { Corner, Obstruction }
 import ./piles { Pile }
+
+// Returns the corners that hide the fewest tops, and of those the fewest in part. They're in the
+// order that breaks ties.
+pub fn best_by_rays(subject: Pile) -> List<Corner> {
+  corners: List<Corner> = [:front_right, :front_left, :back_right, :back_left]
+  costs = corners.map(corner => {
+    found = obstruction_by_rays(subject, corner)
+    (corner, (found.hidden, found.half_hidden))
+  })
+
+  costs.filter(((_, cost)) => costs.all(((_, other)) => cost <= other)).map(((corner, _)) => corner)
+}
+
+pub fn obstruction_by_rays(subject: Pile, corner: Corner) -> Obstruction {
+  var found = Obstruction { hidden: 0, half_hidden: 0 }
+  for row, heights in subject.heights {
+    for file, height in heights {
+      if height == 0 { continue }
+      seen = clear_rays(subject, corner, row, file)
+      if seen == 0 { found.hidden += 1 } else if seen < 4 { found.half_hidden += 1 }
+    }
+  }
+
+  found
+}
 
 // Looks at four points on a top, two on either side of each diagonal, and counts those that show.
 pub fn clear_rays(subject: Pile, corner: Corner, row: Int, file: Int) -> Int {
