@@ -1,5 +1,6 @@
 // Solved puzzles, and sets of them that are made from a seed.
 import random
+import ./corners { Corner, best_shared_corner }
 import ./fewest { smallest_pile }
 import ./levels { Grade, Level, is_of_level, level_of }
 import ./most { largest_pile }
@@ -10,7 +11,8 @@ pub type Puzzle {
   pub readonly views: Views,
   pub readonly fewest: Pile,
   pub readonly most: Pile,
-  pub readonly partners: Partners,  // the lines that share a peak in `fewest`
+  pub readonly partners: Partners,             // the lines that share a peak in `fewest`
+  pub readonly shared_corner: Corner? = none,  // where both piles are seen from, if that was asked
 }
   claim casts(@fewest, @views) and casts(@most, @views)
   // A student can't build a pile that fits the views and is outside the key's range.
@@ -41,8 +43,14 @@ pub fn Puzzle.level(self) -> Level { level_of(@views, @partners) }
 pub type Squares = Int where 2 <= it <= max_span
 pub type Layers = Int where 2 <= it <= max_height
 
-// Everything that decides which piles are tried for a set.
-pub data Recipe { width: Squares, depth: Squares, height: Layers, seed: u64 }
+// Everything that decides a set's puzzles, apart from their levels.
+pub data Recipe {
+  width: Squares,
+  depth: Squares,
+  height: Layers,
+  seed: u64,
+  same_corner: Bool = false,
+}
 
 // The recipe's size ran out of new puzzles after this many. If a level ran out, only those of that
 // level are counted.
@@ -109,12 +117,21 @@ pub fn make_set(recipe: Recipe, count: Int, grade: Grade? = none) -> List<Puzzle
       fail TooFew { found: set.count(puzzle => has_level(puzzle, level)), level }
     }
 
-    puzzle = Puzzle(random_pile(recipe, edit rng))
+    var puzzle = Puzzle(random_pile(recipe, edit rng))
     if seen.has(puzzle.views)
         or not is_worth_asking(puzzle, recipe)
         or not has_level(puzzle, level) {
       misses += 1
       continue
+    }
+
+    // If no corner is best for both piles, any corner would hide more of one than it has to.
+    if recipe.same_corner {
+      puzzle.shared_corner = best_shared_corner(puzzle.fewest, puzzle.most)
+      if puzzle.shared_corner is none {
+        misses += 1
+        continue
+      }
     }
 
     misses = 0

@@ -1,4 +1,5 @@
 import ./model { level_name }
+import ./rays { best_by_rays }
 import ./samples { pile }
 
 const usual = Recipe { width: 4, depth: 3, height: 4, seed: 1 }
@@ -48,6 +49,8 @@ fn expect_as_promised(puzzle: Puzzle, recipe: Recipe) {
   spread = puzzle.most.crate_count() - puzzle.fewest.crate_count()
   expect spread > 0
   expect spread + 1 >= recipe.width or spread + 1 >= recipe.depth
+
+  expect (puzzle.shared_corner is not none) == recipe.same_corner
 }
 
 test "a puzzle is one pile of the size asked for, with answers well apart" (recipe: Recipe) {
@@ -55,7 +58,8 @@ test "a puzzle is one pile of the size asked for, with answers well apart" (reci
 }
 
 test "every size has a page of such puzzles" {
-  recipe = Recipe { width: each(2..=9), depth: each(2..=9), height: each(2..=9), seed: 0 }
+  (width, depth, height) = (each(2..=9), each(2..=9), each(2..=9))
+  recipe = Recipe { width, depth, height, seed: 0, same_corner: each(false, true) }
   set = make_set(recipe, 4)
   expect set.size == 4
   for puzzle in set { expect_as_promised(puzzle, recipe) }
@@ -72,7 +76,8 @@ test "a long set reaches the least cover and the least spread, and goes no lower
 }
 
 test "a set has no repeats" {
-  set = make_set(Recipe { width: 3, depth: 2, height: 3, seed: 5 }, 100)
+  same_corner = each(false, true)
+  set = make_set(Recipe { width: 3, depth: 2, height: 3, seed: 5, same_corner }, 100)
   expect Set.of(views_of(set)).size == 100
 }
 
@@ -83,7 +88,7 @@ test "a seed always gives the same puzzles, however many are asked for" {
 
 // They are the solid block, and the four blocks that lack a corner.
 test "the smallest size has only five puzzles" {
-  smallest = Recipe { width: 2, depth: 2, height: 2, seed: 1 }
+  smallest = Recipe { width: 2, depth: 2, height: 2, seed: 1, same_corner: each(false, true) }
   expect make_set(smallest, 5).size == 5
   expect make_set(smallest, 6) fails TooFew { found: 5, level: none }
 }
@@ -108,10 +113,10 @@ fn twelve_levels(grade: Grade) -> List<Text> {
 test "a graded set has its levels, and keeps every other rule" (recipe: Recipe, grade: Grade) {
   // Smaller sizes may not have the level at all.
   roomy = Recipe {
+    ..recipe,
     width: max(recipe.width, 3),
     depth: max(recipe.depth, 3),
     height: max(recipe.height, 3),
-    seed: recipe.seed,
   }
 
   set = make_set(roomy, 6, grade)
@@ -123,8 +128,8 @@ test "a graded set has its levels, and keeps every other rule" (recipe: Recipe, 
 // test/levels.sh makes twelve at every size. These are the sizes where each level is rarest.
 test "the rarest levels have twelve puzzles" {
   (width, depth, height) = each((3, 3, 3), (9, 3, 3), (3, 3, 9), (9, 9, 3))
-  grade = each(Grade.all)
-  set = make_set(Recipe { width, depth, height, seed: 1 }, 12, grade)
+  (grade, same_corner) = (each(Grade.all), each(false, true))
+  set = make_set(Recipe { width, depth, height, seed: 1, same_corner }, 12, grade)
   expect levels_of(set) == twelve_levels(grade)
   expect Set.of(views_of(set)).size == 12
 }
@@ -135,8 +140,50 @@ test "a longer graded set begins with the same puzzles" {
 }
 
 test "when a level runs out, only that level's puzzles are counted" {
-  smallest = Recipe { width: 2, depth: 2, height: 2, seed: 1 }
+  smallest = Recipe { width: 2, depth: 2, height: 2, seed: 1, same_corner: each(false, true) }
   expect make_set(smallest, 2, Grade.easy) fails TooFew { found: 1, level: some(:easy) }
   expect make_set(smallest, 5, Grade.medium) fails TooFew { found: 4, level: some(:medium) }
   expect make_set(smallest, 4, Grade.mixed) fails TooFew { found: 0, level: some(:hard) }
+}
+
+const same_corner_seven = Recipe { ..usual, seed: 7, same_corner: true }
+
+test "seed 7 has the same four puzzles with a shared corner" {
+  set = make_set(same_corner_seven, 4)
+  expect views_of(set) == views_of(make_set(Recipe { ..usual, seed: 7 }, 4))
+  expect set.filter_map(puzzle => puzzle.shared_corner?.label)
+    == ["front right", "front left", "front left", "front right"]
+}
+
+test "a same-corner set passes over just the puzzles that have no corner best for both piles" {
+  var expected = List<(Views, Corner?)>()
+  for puzzle in make_set(Recipe { ..usual, seed: 7 }, 400) {
+    shared = best_by_rays(puzzle.fewest).filter(corner => best_by_rays(puzzle.most).has(corner))
+    if shared.first() is some(corner) { expected.push((puzzle.views, some(corner))) }
+  }
+
+  expect expected.size == 276
+  expect make_set(same_corner_seven, 276).map(puzzle => (puzzle.views, puzzle.shared_corner))
+    == expected
+}
+
+test "a longer same-corner set begins with the same puzzles and corners" (grade: Grade?) {
+  longest = make_set(same_corner_seven, 12, grade)
+  for count in 1..=12 {
+    expect make_set(same_corner_seven, count, grade) == longest[..count]
+  }
+}
+
+// Here the set runs out with puzzles still to be found, none of which has a shared corner.
+test "a same-corner set runs out when only other puzzles are left" {
+  small = Recipe { width: 3, depth: 3, height: 2, seed: 1 }
+  sharing = make_set(small, 496).count(puzzle => {
+    best_by_rays(puzzle.fewest).any(corner => best_by_rays(puzzle.most).has(corner))
+  })
+
+  expect sharing < 496
+  expect make_set(Recipe { ..small, same_corner: true }, 496) fails TooFew {
+    found: sharing,
+    level: none,
+  }
 }
