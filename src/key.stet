@@ -1,6 +1,6 @@
 // The tutor's pages, which show each puzzle's two extreme piles beside their floor plans.
 import markup
-import ./corners { Corner, best_corner, obstruction }
+import ./corners { Corner, obstruction }
 import ./isometric
 import ./piles { Pile }
 import ./plans { Grid }
@@ -29,11 +29,13 @@ pub fn page(set: [Puzzle], first_number: Int, footer: Str) -> Text {
 }
 
 fn band(puzzle: Puzzle) -> Html {
-  "{answer("Fewest", puzzle.fewest, 20.0)}{answer("Most", puzzle.most, 110.0)}"
+  (fewest_corner, most_corner) = puzzle.corners()
+  fewest = answer("Fewest", puzzle.fewest, fewest_corner, 20.0)
+  most = answer("Most", puzzle.most, most_corner, 110.0)
+  "{fewest}{most}"
 }
 
-fn answer(title: Str, pile: Pile, left: F64) -> Html {
-  corner = best_corner(pile)
+fn answer(title: Str, pile: Pile, corner: Corner, left: F64) -> Html {
   drawing_center = left + drawing_width / 2.0
   plan_center = left + 65.0
   note = Lettering { size: 2.8, fill: svg.soft_ink }

@@ -1,5 +1,6 @@
+import ./corners { best_corner }
 import ./puzzles { Recipe, make_set }
-import ./rays { clear_rays }
+import ./rays { best_by_rays, clear_rays }
 import ./reading {
   all_words, attribute, bands, digit_center, digit_in, frame, groups, number, read_plan, vertices,
   words,
@@ -24,7 +25,7 @@ test "the count, the plan and the drawing all show the same pile" (recipe: Recip
     planned = pile(read_plan(groups(printed, "plan")[at]))
     expect planned == expected
 
-    corner = best_corner(planned)
+    corner = puzzle.shared_corner else best_corner(planned)
     expect words(groups(printed, "caption")[at])
       == ["{title}: {planned.crate_count()} crates", viewpoint(planned, corner), "floor plan"]
 
@@ -105,6 +106,24 @@ test "the arrow, the caption and the drawing all have the best corner" (recipe: 
         1 => ", 1 top hidden"
         else => ", {hidden} tops hidden"
       }
+  }
+}
+
+test "in a same-corner set, both answers have the first corner that's best for both" (
+  recipe: Recipe,
+) {
+  for pair in printed_answers(Recipe { ..recipe, same_corner: true }).chunks(2) {
+    best = pair.map(printed => best_by_rays(pile(read_plan(printed.plan))))
+    corner =
+      best[0].first_where(first => best[1].has(first)) else panic("no corner is best for both")
+    for printed in pair {
+      expect words(printed.caption)[1].cut(',').0 == "from the {corner.label}"
+      expect words(printed.floor) == [corner.left_edge, corner.right_edge]
+
+      tip = vertices(printed.arrow[0])[0]
+      expect (tip.y > frame(printed.plan).bottom) == corner.label.starts_with("front")
+      expect (tip.x > frame(printed.plan).right) == corner.label.ends_with("right")
+    }
   }
 }
 

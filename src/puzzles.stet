@@ -1,6 +1,6 @@
 // Solved puzzles, and sets of them that are made from a seed.
 import random
-import ./corners { Corner, best_shared_corner }
+import ./corners { Corner, best_corner, best_shared_corner }
 import ./fewest { smallest_pile }
 import ./levels { Grade, Level, is_of_level, level_of }
 import ./most { largest_pile }
@@ -38,6 +38,12 @@ pub fn Puzzle.new(pile: Pile) -> Puzzle {
 }
 
 pub fn Puzzle.level(self) -> Level { level_of(@views, @partners) }
+
+// Returns the corners that the key draws `fewest` and `most` from.
+pub fn Puzzle.corners(self) -> (Corner, Corner) {
+  if @shared_corner is some(corner) { return (corner, corner) }
+  (best_corner(@fewest), best_corner(@most))
+}
 
 // If the floor or the pile were just 1 in any direction, only one pile would fit the views.
 pub type Squares = Int where 2 <= it <= max_span
