@@ -16,14 +16,19 @@ pub fn each_page<E>(
   save: fn(Str, Str) fails E,
 ) {
   size = "{recipe.width}x{recipe.depth}x{recipe.height}"
-  (stem, origin) = if grade is some(asked) {
-    (
-      "{size}-{asked.name}-seed{recipe.seed}",
-      "Size {size} · level {asked.name} · seed {recipe.seed}",
-    )
-  } else {
-    ("{size}-seed{recipe.seed}", "Size {size} · seed {recipe.seed}")
+  var stem = "{size}", origin = "Size {size}"
+  if grade is some(asked) {
+    stem.add("-{asked.name}")
+    origin.add(" · level {asked.name}")
   }
+
+  if recipe.same_corner {
+    stem.add("-same-corner")
+    origin.add(" · same corner")
+  }
+
+  stem.add("-seed{recipe.seed}")
+  origin.add(" · seed {recipe.seed}")
 
   for index, on_page in set.chunks(puzzles_per_page) {
     number = index + 1

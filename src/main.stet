@@ -18,6 +18,8 @@ data Options {
   seed: u64?,          // make the same set again (without this, each run makes a new one)
   working: Bool,       // add a page after each key that shows how to reach its answers
   level: Grade?,       // how hard the puzzles are, where mixed is easy, medium, medium, hard
+  // draw each puzzle's two piles from one corner, using only puzzles where one is best for both
+  same_corner: Bool,
 }
 
 Options is cli.Cli {
@@ -34,7 +36,14 @@ fn run(options: Options) {
   claim never uses Console.print except [io.write_stdout]
 
   seed = options.seed else u64(Random.below(fresh_seeds))
-  recipe = Recipe { width: options.width, depth: options.depth, height: options.height, seed }
+  recipe = Recipe {
+    width: options.width,
+    depth: options.depth,
+    height: options.height,
+    seed,
+    same_corner: options.same_corner,
+  }
+
   set = puzzles.make_set(recipe, options.count, options.level)
 
   folder = options.folder.path()
@@ -54,14 +63,15 @@ fn run(options: Options) {
 fn main() -> u8 {
   options = cli.read<Options>("crates") catch e { return cli.report(e) }
   run(options) catch e {
+    condition: LogLine = if options.same_corner { " with --same-corner" } else { "" }
     return match e {
       puzzles.TooFew { found, level: none } => io.report(
         2,
-        "crates: found only {found} different puzzles of this size; ask for fewer, or a larger size",
+        "crates: found only {found} different puzzles of this size{condition}; ask for fewer, or a larger size",
       )
       puzzles.TooFew { found, level: some(level) } => io.report(
         2,
-        "crates: found only {found} different {level.name} puzzles of this size; ask for fewer, or another size",
+        "crates: found only {found} different {level.name} puzzles of this size{condition}; ask for fewer, or another size",
       )
       io.Error(reason) => io.report(1, "crates: {reason}")
     }

@@ -227,3 +227,81 @@ test "a mixed set's working has each page's levels in order" with scenarios {
     }
   })
 }
+
+test "--same-corner draws seed 7's four puzzles from one corner each" with scenarios {
+  with_tool(() => {
+    expect run_command("out --seed 7 --same-corner")
+      == listed("4x3x4-same-corner-seed7", "sheet-1 key-1")
+
+    captions = groups(saved("out/4x3x4-same-corner-seed7-key-1.svg"), "caption")
+    expect captions.map(caption => "{words(caption)[1].cut(',').0}")
+      == ["front right", "front left", "front left", "front right"].flat_map(
+        corner => List.filled(2, "from the {corner}")
+      )
+
+    expect run_command("out --seed 7").exit_code == 0
+    expect saved("out/4x3x4-same-corner-seed7-sheet-1.svg")
+      == saved("out/4x3x4-seed7-sheet-1.svg").replace("· seed 7", "· same corner · seed 7")
+  })
+}
+
+test "same corner comes after the level, in each page's name and at its foot" with scenarios {
+  recipe = Recipe { width: 4, depth: 3, height: 4, seed: 8, same_corner: true }
+  set = puzzles.make_set(recipe, 5, Grade.hard)
+  stem = "4x3x4-hard-same-corner-seed8"
+  with_tool(() => {
+    expect run_command("out --same-corner --level hard --seed 8 -n 5")
+      == listed(stem, "sheet-1 key-1 sheet-2 key-2")
+    for (number, from, to) in [(1, 0, 4), (2, 4, 5)] {
+      footer = "Size 4x3x4 · level hard · same corner · seed 8 · page {number}"
+      views = set[from..to].map(puzzle => puzzle.views)
+      expect saved("out/{stem}-sheet-{number}.svg") == sheet.page(views, from + 1, footer)
+      expect saved("out/{stem}-key-{number}.svg") == key.page(set[from..to], from + 1, footer)
+    }
+  })
+}
+
+test "a same-corner set can be mixed, and have its working" with scenarios {
+  recipe = Recipe { width: 4, depth: 3, height: 4, seed: 1, same_corner: true }
+  set = puzzles.make_set(recipe, 4, Grade.mixed)
+  with_tool(() => {
+    expect run_command("out --seed 1 --level mixed --working --same-corner")
+      == listed("4x3x4-mixed-same-corner-seed1", "sheet-1 key-1 working-1")
+    expect saved("out/4x3x4-mixed-same-corner-seed1-working-1.svg")
+      == working.page(set, 1, "Size 4x3x4 · level mixed · same corner · seed 1 · page 1")
+  })
+}
+
+test "the largest and smallest sizes have same-corner sets" with scenarios {
+  with_tool(() => {
+    expect run_command("out --width 9 --depth 9 --height 9 --seed 42 -n 2 --same-corner")
+      == listed("9x9x9-same-corner-seed42", "sheet-1 key-1")
+    expect run_command("out {smallest_size} -n 5 --same-corner")
+      == listed("2x2x2-same-corner-seed1", "sheet-1 key-1 sheet-2 key-2")
+  })
+}
+
+test "a same-corner set that runs out says so, and nothing is saved" with scenarios {
+  (options, stem, found, advice) = each(
+    ("-n 6", "2x2x2", "5 different", "a larger"),
+    ("-n 2 --level easy", "2x2x2-easy", "1 different easy", "another"),
+  )
+  with_tool(() => {
+    expect run_command("out {smallest_size} {options} --same-corner") == CommandResult {
+      exit_code: 2,
+      stderr: "crates: found only {found} puzzles of this size with --same-corner; ask for fewer, or {advice} size\n",
+    }
+
+    expect read_file("out/{stem}-same-corner-seed1-sheet-1.svg") is none
+  })
+}
+
+test "--same-corner is in the help, and takes no value" with scenarios {
+  with_tool(() => {
+    expect run_command("--help").stdout.contains("--same-corner  draw each puzzle's two piles")
+
+    refusal = run_command("out --seed 7 --same-corner=left")
+    expect refusal.exit_code == 2 and refusal.stdout == ""
+    expect refusal.stderr.contains("--same-corner")
+  })
+}
