@@ -31,8 +31,27 @@ pub fn best_corner(pile: Pile) -> Corner {
   }) else panic("a floor has corners")
 }
 
+// No corner hides fewer tops, and none that hides as many hides fewer in part.
+pub spec fn is_best_corner(pile: Pile, corner: Corner) -> Bool {
+  every rival: Corner {
+    tops(pile, corner, :hidden) < tops(pile, rival, :hidden)
+      or (tops(pile, corner, :hidden) == tops(pile, rival, :hidden)
+        and tops(pile, corner, :in_part) <= tops(pile, rival, :in_part))
+  }
+}
+
 // Returns the first corner that's best for both piles, if any is.
 pub fn best_shared_corner(one: Pile, other: Pile) -> Corner? {
+  claim if result is some(chosen) {
+    is_best_corner(one, chosen) and is_best_corner(other, chosen)
+  }
+
+  claim every corner: Corner {
+    if is_best_corner(one, corner) and is_best_corner(other, corner) {
+      result is some(chosen) and Int(chosen) <= Int(corner)
+    }
+  }
+
   least_for_one = obstruction(one, best_corner(one))
   least_for_other = obstruction(other, best_corner(other))
   Corner.all.first_where(corner => {

@@ -1,6 +1,6 @@
 // Solved puzzles, and sets of them that are made from a seed.
 import random
-import ./corners { Corner, best_corner, best_shared_corner }
+import ./corners { Corner, best_corner, best_shared_corner, is_best_corner }
 import ./fewest { smallest_pile }
 import ./levels { Grade, Level, is_of_level, level_of }
 import ./most { largest_pile }
@@ -23,6 +23,10 @@ pub type Puzzle {
   claim is_best_sharing(@views, @partners)
     and has_shared_columns(@views, @partners, @fewest.heights)
   claim crates_in(@fewest) == covered_squares(@views) + crates_above(@views, @partners, 2)
+  // Sharing a corner never hides more of either pile than its own best corner would.
+  claim if @shared_corner is some(corner) {
+    is_best_corner(@fewest, corner) and is_best_corner(@most, corner)
+  }
 
 // Returns the puzzle that this pile's views pose.
 pub fn Puzzle.new(pile: Pile) -> Puzzle {
@@ -41,6 +45,9 @@ pub fn Puzzle.level(self) -> Level { level_of(@views, @partners) }
 
 // Returns the corners that the key draws `fewest` and `most` from.
 pub fn Puzzle.corners(self) -> (Corner, Corner) {
+  claim is_best_corner(@fewest, result.0) and is_best_corner(@most, result.1)
+  claim if @shared_corner is not none { result.0 == result.1 }
+
   if @shared_corner is some(corner) { return (corner, corner) }
   (best_corner(@fewest), best_corner(@most))
 }
@@ -111,6 +118,10 @@ pub fn make_set(recipe: Recipe, count: Int, grade: Grade? = none) -> List<Puzzle
 
   claim if succeeds {
     every position, puzzle in result { is_as_graded(puzzle, position, grade) }
+  }
+
+  claim if succeeds {
+    every puzzle in result { (puzzle.shared_corner is not none) == recipe.same_corner }
   }
 
   var rng = random.new(recipe.seed), set = List<Puzzle>(), seen = Set<Views>(), misses = 0
