@@ -11,6 +11,7 @@ draws both of those piles in three dimensions, beside floor plans that give each
     tmp/crates practice --count 12 --seed 7              # the same twelve every time
     tmp/crates practice --width 3 --depth 3 --height 3   # smaller ones
     tmp/crates practice --level mixed --working          # easy to hard, with the sums shown
+    tmp/crates practice --same-corner                    # both piles facing the same way
 
 It saves A4 pages as SVG in the folder that you name, four puzzles to a page, and lists them:
 `4x3x4-seed7-sheet-1.svg` is for the student, and `4x3x4-seed7-key-1.svg` has its answers. Open
@@ -22,9 +23,10 @@ them in a browser to print them.
 | `--width` | the floor's squares from left to right, 2 to 9 | 4 |
 | `--depth` | the floor's squares from front to back, 2 to 9 | 3 |
 | `--height` | the crates in the tallest column, 2 to 9 | 4 |
-| `--seed` | makes a set again, given the same size and level. It's at the foot of each page | a new one |
+| `--seed` | makes a set again, given the same size and options. It's at the foot of each page | a new one |
 | `--level` | `easy`, `medium` or `hard`, or `mixed` for easy, medium, medium, hard on each page | any level |
 | `--working` | adds a page after each key that shows how to reach its answers | off |
+| `--same-corner` | draws each puzzle's two piles from one corner | off |
 
 It exits with 2 for a request that it can't meet, and with 1 if it can't save a page or print
 the list.
@@ -65,6 +67,20 @@ are the sums:
 
 "Most" adds that pile's rows from front to back, and only a hard puzzle has the last line.
 
+## Both piles from the same corner
+
+The key draws each pile from the corner that hides the fewest of its column tops, so a puzzle's two
+drawings often face different ways. With `--same-corner` they face the same way, and you can point
+to the crates that the "most" pile adds. Different puzzles may still use different corners.
+
+Neither pile is harder to see for it, because the set has only puzzles in which one corner is best
+for both. That passes over about 3 in 10 at the default size, and over half at the largest. So it's
+a set of its own, and a seed may give other puzzles with the option than without. Each page says so
+at its foot and in its name, after any level, as in `4x3x4-hard-same-corner-seed8-sheet-1.svg`.
+
+It works with every other option, and every size from 3 each way up still has twelve puzzles of each
+level.
+
 ## How far you can trust it
 
 **Proved, for every pile and size**
@@ -78,6 +94,9 @@ are the sums:
   part. The count of hidden tops is right too. "Hidden" means that every ray from the top to a
   distant eye at that corner meets a crate (src/sight.stet). The rays start a thousandth of a crate
   apart, and are followed in steps of that size.
+- In a same-corner set, each puzzle's two piles are given one corner, and that rule holds for both.
+  The search for that corner finds one whenever there is one, and takes the first in the order for
+  ties.
 - A set that's made has as many puzzles as were asked for, and no two have the same views. Each has
   the floor and the height that were asked for, and answers that differ by at least one less than
   the floor's shorter side. That a set can be made at all is only tested, with a page at every size.
@@ -105,7 +124,7 @@ The tests read the pages back from the SVG. They know where words are anchored a
 not their width, so on the sheet and the key they can't tell whether long ones overlap.
 - The sheet shows each puzzle's three views under its number, with each label at the end that it
   names. It has no other words or marks that depend on the puzzle, apart from the size, the seed
-  and the level asked for at its foot.
+  and any level or "same corner" asked for, at its foot.
 - The key's count, floor plan and drawing show the pile that was solved, under the same number.
 - The drawing, its caption and the plan's arrow all have the chosen corner. Each crate is drawn
   where an eye there would see it, the drawing covers just the tops that were counted, and each top
@@ -113,10 +132,12 @@ not their width, so on the sheet and the key they can't tell whether long ones o
 - The working shows its puzzle's level, the key's plan and the sums, with each ring and cross on its
   square, in dark ink. Chromium finds nothing overlapping on a page of it at each size.
 - Twelve puzzles of each level can be made at every size from 3 each way up. That's tried with one
-  seed. When it was measured, the rarest level was about one pile in a hundred, and the command
-  tries 20,000 before it gives up.
-- `--working` changes no other page. Without it or `--level`, four sample sets are byte for byte
-  what they were before those options.
+  seed, with `--same-corner` and without. When it was measured, the rarest level was about one pile
+  in a hundred, of which `--same-corner` kept three in five. The command tries 20,000 before it
+  gives up.
+- A same-corner set passes over no puzzle that has a corner that's best for both piles.
+- `--working` changes no other page. Without `--same-corner`, six sample sets are byte for byte what
+  they were before that option.
 - A pile is one patch, which reaches all four edges of the floor and covers three fifths of it or
   more.
 - A seed gives the same set again, and a longer set begins with the same puzzles. A run with no seed
