@@ -84,34 +84,41 @@ level.
 ## How far you can trust it
 
 **Proved, for every pile and size**
-- The views that it works out are the pile's, and a pile's count is the sum of its columns.
-- The "fewest" and "most" piles both have exactly the puzzle's views, and no pile with those views
-  has fewer crates than the one or more than the other.
-- Solving a puzzle always ends with those two piles. The search for the fewest still checks its own
-  answer as it runs, and it's proved to pass. This assumes that memory and the stack don't run out;
-  the search is at most ten calls deep.
-- No corner hides fewer column tops than the chosen one, and none that ties with it hides fewer in
-  part. The count of hidden tops is right too. "Hidden" means that every ray from the top to a
-  distant eye at that corner meets a crate (src/sight.stet). The rays start a thousandth of a crate
-  apart, and are followed in steps of that size.
-- In a same-corner set, each puzzle's two piles are given one corner, and that rule holds for both.
-  The search for that corner finds one whenever there is one, and takes the first in the order for
-  ties.
-- A set that's made has as many puzzles as were asked for, and no two have the same views. Each has
-  the floor and the height that were asked for, and answers that differ by at least one less than
-  the floor's shorter side. That a set can be made at all is only tested, with a page at every size.
-- Each puzzle in a graded set has the level asked for, and a mixed set goes easy, medium, medium,
-  hard. The shares that decide a level are the most that each height can have.
+
+The proofs cover what the command works out. Reading your options, and all that goes on a page, are
+only tested. That includes the drawings, captions, arrows and written sums.
+
+The answers:
+- A pile's three views and its count of crates are worked out correctly.
+- The "fewest" and "most" piles both have exactly the puzzle's views. No pile with those views has
+  fewer crates than the "fewest", or more than the "most".
+- Every puzzle gets solved, as long as memory and the stack don't run out.
+
+The corners:
+- Each pile is given a *best* corner. No other hides fewer column tops, and none that hides as many
+  leaves fewer partly hidden.
+- The count of hidden tops is right. A top is hidden when every ray from it to a distant eye at that
+  corner meets a crate. The rays are traced to a thousandth of a crate (src/sight.stet).
+- In a same-corner set, each puzzle's two piles are given one corner, which is best for both.
+- If two piles have such a corner, the search finds one. Which corner wins a tie is only tested.
+
+The sets:
+- A set has as many puzzles as you asked for, and no two have the same views.
+- Each puzzle has the floor and the height that you asked for. Its answers differ by at least the
+  floor's shorter side minus one, which is 2 crates on a 4 by 3 floor.
+- With `--level`, each puzzle has that level, and a mixed set goes easy, medium, medium, hard.
+- These hold whenever a set is made. That the command finds enough puzzles to make one is only
+  tested, with a page at every size.
+
+The working:
+- It has the right front and side counts for each height of 2 or more in either view, tallest
+  first, and no height could have more shares than it's given.
+- Its sums come to the key's fewest and most.
 - A puzzle is hard exactly when ignoring the gaps gives too few, and just those puzzles have that
   count in their working.
-- The working has the right front, side and shared counts for each height of 2 or more in either
-  view, tallest first. Its sums come to the key's fewest and most.
-- The squares chosen for rings have shared columns in the key's "fewest" pile. No two are in one
-  line, and each height has as many as its shares. Those chosen for crosses are exactly the
-  uncovered crossings.
-
-The proofs stop at those piles, counts, corners and squares. Reading the options, and putting the
-answers, sums and marks on the page, are only tested.
+- Each square chosen for a ring has a shared column in the key's "fewest" pile. No two are in one
+  line, and each height has one for each share.
+- The squares chosen for crosses are exactly the uncovered crossings.
 
 **True by construction**
 - No crate floats, since a pile is nothing but its columns' heights.
@@ -135,6 +142,7 @@ not their width, so on the sheet and the key they can't tell whether long ones o
   seed, with `--same-corner` and without. When it was measured, the rarest level was about one pile
   in a hundred, of which `--same-corner` kept three in five. The command tries 20,000 before it
   gives up.
+- Corners that tie go in the order front right, front left, back right, back left.
 - A same-corner set passes over no puzzle that has a corner that's best for both piles.
 - `--working` changes no other page. Without `--same-corner`, six sample sets are byte for byte what
   they were before that option.
