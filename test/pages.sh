@@ -1,5 +1,5 @@
 #!/bin/sh
-# Without --same-corner, a seed's pages are byte for byte those that a tutor already has.
+# A seed's pages are byte for byte those that a tutor already has.
 set -eu
 
 # Takes a width, a depth, a height, a seed and a count, and the digest of the pages as listed. Any
@@ -18,3 +18,9 @@ expect_pages 4 3 4 8 12 64d5a24d17f518fb9dc32c0137b45870c9570bb51f2f7b18a0669a2e
   "--level hard"
 expect_pages 6 5 7 1 9 bd02f3cb4ba9d454080f158422147e41e69497b8aa39a4dafb6256dabbfe27f7 \
   "--level mixed --working"
+expect_pages 4 3 4 11 12 55b60a28c8cc58caf914c23d07f75206e1742fe915682ad6d3b9c4a158d19956 \
+  --same-corner
+expect_pages 4 4 2 4 3 6df6a178a5e2a193cb14a8e68499b2417dc0e665b0097e5e1b0e9bc5d5eb363d \
+  "--level hard"
+expect_pages 5 4 2 1 16 4caa88c3e140d1ad2f285d43ee79973b7acbdf4d484b473f90c090261d00998f \
+  "--level mixed --same-corner --working"
