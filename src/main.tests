@@ -305,3 +305,21 @@ test "--same-corner is in the help, and takes no value" with scenarios {
     expect refusal.stderr.contains("--same-corner")
   })
 }
+
+const low_size = "--width 4 --depth 4 --height 2"
+
+test "a 4 by 4 floor has hard puzzles 2 high, though they're rare" with scenarios {
+  set_time_limit(120s)
+  (options, stem, pages) = each(
+    ("--level hard --seed 13", "hard-seed13", "sheet-1 key-1"),
+    (
+      "--level hard --seed 4 -n 12 --same-corner",
+      "hard-same-corner-seed4",
+      "sheet-1 key-1 sheet-2 key-2 sheet-3 key-3",
+    ),
+    ("--level mixed --seed 13 -n 12 --working", "mixed-seed13", three_pages),
+  )
+  with_tool(() => {
+    expect run_command("out {low_size} {options}") == listed("4x4x2-{stem}", pages)
+  })
+}
