@@ -111,6 +111,11 @@ spec fn all_differ(set: [Puzzle]) -> Bool {
 // same ones first.
 pub fn make_set(recipe: Recipe, count: Int, grade: Grade? = none) -> List<Puzzle> {
   require count >= 0
+
+  // A tutor is never told that a size has run out, where she's been promised twelve of each level.
+  spec shorter_side = min(recipe.width, recipe.depth)
+  claim if count <= 12 and shorter_side >= (if recipe.height == 2 { 4 } else { 3 }) { succeeds }
+
   claim if succeeds { result.size == count and all_differ(result) }
   claim if succeeds {
     every puzzle in result { is_as_asked(puzzle, recipe) }
