@@ -24,6 +24,9 @@
     Rule 5 still holds for each pile.
 11. The same seed, size and options make the same set again, and a longer one begins with the same
     puzzles.
+12. A set of up to twelve is never refused, whatever its level and with or without `--same-corner`,
+    at any size from 3 each way up, or at a height of 2 on a floor from 4 each way up. At a height
+    of 2 it takes at most ten seconds.
 
 ## Other rules that a user would notice
 - The side view is from the right, so the front is on its left. Top views and floor plans have the
@@ -32,13 +35,12 @@
   edges of the floor, covers at least three fifths of it, and is exactly as tall as was asked for.
 - The two answers always differ, by at least one less than the floor's shorter side.
 - No two puzzles in a set have the same views. A turned or mirrored puzzle isn't a repeat.
-- If 20,000 piles in a row give no new puzzle of the level that's due, the command names any level
-  and `--same-corner`, says how many such puzzles it found, and saves nothing. 2 by 2 and 2 high has
-  five puzzles, with or without `--same-corner`: one easy and four medium.
-- Every size from 3 each way up has twelve puzzles of each level, with or without `--same-corner`.
-  At a height of 2, hard ones are so rare that the command may give up while some are left, most
-  often on a 4 by 4 floor. It found none at that height on a floor with a side under 4, and a 2 by 2
-  floor has none at any height.
+- Where rule 12 doesn't apply, if 20,000 piles in a row give no new puzzle of the level that's due,
+  the command names any level and `--same-corner`, says how many such puzzles it found, and saves
+  nothing. 2 by 2 and 2 high has five puzzles, with or without `--same-corner`: one easy and four
+  medium.
+- It has found no hard puzzles at a height of 2 on a floor with a side under 4, and a 2 by 2 floor
+  has none at any height.
 - The count has no limit.
 - Each page's name and foot have the size, any level that was asked for, "same corner" if that was,
   and the seed, in that order.

@@ -50,8 +50,13 @@ in one line.
 | hard | leave some height with fewer shares than both its front numbers and its side numbers, so a student who ignores them gets too few |
 
 The level that you ask for is in each page's name, as in `4x3x4-hard-seed7-sheet-1.svg`, and at its
-foot. Every size from 3 each way up has twelve puzzles of each level. If a level runs out, the
-command says how many it found, and saves nothing.
+foot.
+
+You can count on a set of twelve, of any level or mixed, at every size from 3 each way up, and at a
+height of 2 on every floor from 4 each way up. Hard puzzles 2 high are rare, so those sets take up
+to ten seconds, though usually under one. Twelve is the limit of that promise. Beyond twelve, or at
+any other size, the command gives up once 20,000 piles in a row have given no new puzzle, even if
+some are left. It then says how many it found, and saves nothing.
 
 A page of working, such as `4x3x4-seed7-working-1.svg`, gives each puzzle's level and the key's
 "fewest" floor plan, with a ring for each share and a cross on each uncovered crossing. Beside it
@@ -78,8 +83,7 @@ for both. That passes over about 3 in 10 at the default size, and over half at t
 a set of its own, and a seed may give other puzzles with the option than without. Each page says so
 at its foot and in its name, after any level, as in `4x3x4-hard-same-corner-seed8-sheet-1.svg`.
 
-It works with every other option, and every size from 3 each way up still has twelve puzzles of each
-level.
+It works with every other option, and you can count on a set of twelve at the same sizes.
 
 ## How far you can trust it
 
@@ -107,8 +111,8 @@ The sets:
 - Each puzzle has the floor and the height that you asked for. Its answers differ by at least the
   floor's shorter side minus one, which is 2 crates on a 4 by 3 floor.
 - With `--level`, each puzzle has that level, and a mixed set goes easy, medium, medium, hard.
-- These hold whenever a set is made. That the command finds enough puzzles to make one is only
-  tested, with a page at every size.
+- These hold whenever a set is made. At the sizes where you can count on twelve, the command never
+  gives up on a set of twelve or fewer. That its search ends, and how soon, is only tested.
 
 The working:
 - It has the right front and side counts for each height of 2 or more in either view, tallest
@@ -138,10 +142,10 @@ not their width, so on the sheet and the key they can't tell whether long ones o
   in full view has its height on it.
 - The working shows its puzzle's level, the key's plan and the sums, with each ring and cross on its
   square, in dark ink. Chromium finds nothing overlapping on a page of it at each size.
-- Twelve puzzles of each level can be made at every size from 3 each way up. That's tried with one
-  seed, with `--same-corner` and without. When it was measured, the rarest level was about one pile
-  in a hundred, of which `--same-corner` kept three in five. The command tries 20,000 before it
-  gives up.
+- Every size has a page of puzzles. Twelve of each level can be made at every size from 3 each way
+  up, and within ten seconds at a height of 2 on every floor from 4 each way up. That's tried with
+  one seed, with `--same-corner` and without, and with more where hard puzzles are rarest, at 4 by 4
+  and 2 high.
 - Corners that tie go in the order front right, front left, back right, back left.
 - A same-corner set passes over no puzzle that has a corner that's best for both piles.
 - `--working` changes no other page. Without `--same-corner`, six sample sets are byte for byte what

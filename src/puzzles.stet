@@ -72,6 +72,13 @@ pub data TooFew { found: Int, level: Level? = none }
 // We take it that no new puzzles are left after this many piles in a row have given none.
 const max_misses = 20_000
 
+// Whether there's sure to be another puzzle, of any level, for a set that has this many. Misses
+// prove nothing then: on a 4 by 4 floor and 2 high, a hard one often takes more piles than that.
+fn is_sure_of_more(recipe: Recipe, set_size: Int) -> Bool {
+  shorter_side = min(recipe.width, recipe.depth)
+  set_size < 12 and (shorter_side >= 4 or (shorter_side == 3 and recipe.height >= 3))
+}
+
 // The puzzle has the recipe's floor and exactly its height, and its answers differ by at least one
 // less than the floor's shorter side.
 spec fn is_as_asked(puzzle: Puzzle, recipe: Recipe) -> Bool {
@@ -135,7 +142,7 @@ pub fn make_set(recipe: Recipe, count: Int, grade: Grade? = none) -> List<Puzzle
     invariant all_differ(set)
 
     level = grade?.level_at(set.size)
-    if misses == max_misses {
+    if misses == max_misses and not is_sure_of_more(recipe, set.size) {
       fail TooFew { found: set.count(puzzle => has_level(puzzle, level)), level }
     }
 

@@ -97,6 +97,16 @@ test "it only gives up after 20,000 misses in a row, and not in all" {
   expect make_set(Recipe { width: 3, depth: 3, height: 2, seed: 1 }, 496).size == 496
 }
 
+// Seed 13 misses 20,000 times before its first puzzle.
+test "a set of rare puzzles begins the same way, however many are asked for" {
+  set_time_limit(120s)
+  low = Recipe { width: 4, depth: 4, height: 2, seed: 13 }
+  set = make_set(low, 12, Grade.hard)
+  expect levels_of(set) == twelve_levels(:hard)
+  for puzzle in set { expect_as_promised(puzzle, low) }
+  expect make_set(low, 2, Grade.hard) == set[..2]
+}
+
 // A tutor may have only the seed at the foot of an old sheet.
 test "a seed gives the puzzle that it always has" {
   expect make_set(Recipe { ..usual, seed: 7 }, 1)[0].views == pile("0030/3333/4434").views()

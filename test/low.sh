@@ -31,3 +31,10 @@ done
 
 # Hard puzzles are rarest on the smallest of those floors.
 for seed in 2 3 4 5 6 7 8; do expect_twelve 4 4 hard "$seed"; done
+
+# Past twelve it may give up, so a count that's too large doesn't make it search forever.
+code=0
+timeout 30 "$PROGRAM" set --width 4 --depth 4 --height 2 --level hard --seed 13 --count 1000 \
+  2> errors || code=$?
+test "$code" = 2
+test "$(grep -Eo '[0-9]+' errors)" -ge 12
