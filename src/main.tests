@@ -3,7 +3,7 @@ import server/scenarios {
   CommandResult, check_concurrent, read_file, run_command, start_command, write_file,
 }
 import ./key
-import ./reading { groups, words }
+import ./reading { bands, groups, words }
 import ./sheet
 import ./working
 
@@ -321,5 +321,18 @@ test "a 4 by 4 floor has hard puzzles 2 high, though they're rare" with scenario
   )
   with_tool(() => {
     expect run_command("out {low_size} {options}") == listed("4x4x2-{stem}", pages)
+  })
+}
+
+test "the key says so where two counts stand over the same picture" with scenarios {
+  (options, stem, twin) = each(
+    ("--seed 11 --same-corner", "4x3x4-same-corner-seed11", 3),
+    ("--seed 113", "4x3x4-seed113", 1),
+  )
+  with_tool(() => {
+    expect run_command("out {options}") == listed(stem, "sheet-1 key-1")
+    for at, band in bands(saved("out/{stem}-key-1.svg")) {
+      expect band.count(">Added crates hidden: compare the plans<") == Int(at + 1 == twin)
+    }
   })
 }
