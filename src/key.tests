@@ -1,6 +1,6 @@
 import ./corners { best_corner }
 import ./puzzles { Recipe, make_set }
-import ./rays { best_by_rays, clear_rays }
+import ./rays { best_by_rays, clear_rays, shows_added_crate }
 import ./reading {
   all_words, attribute, bands, digit_center, digit_in, frame, groups, number, read_plan, vertices,
   words,
@@ -179,4 +179,31 @@ test "each answer has the number of its puzzle" (recipe: Recipe) {
     expect groups(printed[at], "plan").map(plan => pile(read_plan(plan)))
       == [puzzle.fewest, puzzle.most]
   }
+}
+
+const hidden_words = "Added crates hidden: compare the plans"
+
+// Checks a puzzle's words against its printed plans and captions, and returns whether it has them.
+fn expect_words_if_hidden(puzzle: Puzzle) -> Bool {
+  printed = page([puzzle], 1, "")
+  plans = groups(printed, "plan").map(plan => pile(read_plan(plan)))
+  corners = groups(printed, "caption").map(caption => {
+    Corner.all.first_where(corner => words(caption)[1].contains(corner.label))
+      else panic("a caption names a corner")
+  })
+
+  is_hidden = corners[0] == corners[1] and not shows_added_crate(plans[0], plans[1], corners[0])
+  expect all_words(printed).count(line => line == hidden_words) == Int(is_hidden)
+  is_hidden
+}
+
+// They're hidden in under one puzzle in a hundred, so this takes long sets.
+test "the key says that the added crates are hidden just when one corner shows none of them" {
+  (width, depth, height) = each((4, 3, 4), (3, 3, 3), (2, 5, 9), (5, 2, 6), (4, 4, 3))
+  set = make_set(Recipe { width, depth, height, seed: 1, same_corner: each(false, true) }, 1000)
+  expect set.count(puzzle => expect_words_if_hidden(puzzle)) > 0
+}
+
+test "that holds at any size" (recipe: Recipe) {
+  for puzzle in make_set(recipe, 4) { _ = expect_words_if_hidden(puzzle) }
 }

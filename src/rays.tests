@@ -46,3 +46,37 @@ fn can_see(subject: Pile, corner: Corner, row: Int, file: Int, x: Int, y: Int) -
 
   true
 }
+
+// Whether any part of a crate that `larger` has, and `smaller` lacks, can be seen.
+pub fn shows_added_crate(smaller: Pile, larger: Pile, corner: Corner) -> Bool {
+  for row, heights in larger.heights {
+    for file, height in heights {
+      for level in smaller.heights[row][file]..height {
+        if shows_crate(larger, corner, row, file, level) { return true }
+      }
+    }
+  }
+
+  false
+}
+
+// A crate looks like six triangles, each of which is either covered or clear. A ray from one of
+// these points inside it, in sixths of a crate, leaves through each, and never touches an edge.
+const crate_points = [(1, 3, 5), (1, 5, 3), (3, 1, 5), (3, 5, 1), (5, 1, 3), (5, 3, 1)]
+
+fn shows_crate(subject: Pile, corner: Corner, row: Int, file: Int, level: Int) -> Bool {
+  rightward = if corner is :front_right | :back_right { 1 } else { -1 }
+  backward = if corner is :back_left | :back_right { 1 } else { -1 }
+  crate_points.any(((x, y, z)) => {
+    for distance in 2..60 by 2 {
+      ray_file = file + (3 + rightward * (x - 3 + distance)).floor_div(6)
+      ray_row = row + (3 + backward * (y - 3 + distance)).floor_div(6)
+      ray_level = level + (z + distance) / 6
+      if (ray_row, ray_file, ray_level) == (row, file, level) { continue }
+      height = subject.heights.get(ray_row)?.get(ray_file) else return true
+      if ray_level < height { return false }
+    }
+
+    true
+  })
+}
