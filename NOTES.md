@@ -27,6 +27,9 @@
 12. A set of up to twelve is never refused, whatever its level and with or without `--same-corner`,
     at any size from 3 each way up, or at a height of 2 on a floor from 4 each way up. At a height
     of 2 it takes at most ten seconds.
+13. A puzzle on the key says "Added crates hidden: compare the plans", once, exactly when both
+    drawings have one corner and no part of any crate that "most" adds shows. The words overlap
+    nothing.
 
 ## Other rules that a user would notice
 - The side view is from the right, so the front is on its left. Top views and floor plans have the

@@ -75,8 +75,13 @@ are the sums:
 ## Both piles from the same corner
 
 The key draws each pile from the corner that hides the fewest of its column tops, so a puzzle's two
-drawings often face different ways. With `--same-corner` they face the same way, and you can point
-to the crates that the "most" pile adds. Different puzzles may still use different corners.
+drawings often face different ways. With `--same-corner` they face the same way, and you can
+usually point to the crates that the "most" pile adds. Different puzzles may still use different
+corners.
+
+Now and then, with the option or without, both piles are drawn from one corner and every crate that
+"most" adds is out of sight, so the two drawings look the same. That puzzle on the key then says
+"Added crates hidden: compare the plans", as puzzle 3 of `--seed 11 --same-corner` does.
 
 Neither pile is harder to see for it, because the set has only puzzles in which one corner is best
 for both. That passes over about 3 in 10 at the default size, and over half at the largest. So it's
@@ -140,6 +145,8 @@ not their width, so on the sheet and the key they can't tell whether long ones o
 - The drawing, its caption and the plan's arrow all have the chosen corner. Each crate is drawn
   where an eye there would see it, the drawing covers just the tops that were counted, and each top
   in full view has its height on it.
+- The key says that the added crates are hidden just where they are, and at every size those words
+  are above everything else in the puzzle's two answers.
 - The working shows its puzzle's level, the key's plan and the sums, with each ring and cross on its
   square, in dark ink. Chromium finds nothing overlapping on a page of it at each size.
 - Every size has a page of puzzles. Twelve of each level can be made at every size from 3 each way

@@ -84,6 +84,22 @@ pub fn obstruction(pile: Pile, corner: Corner) -> Obstruction {
   found
 }
 
+// Whether no part of any crate that `larger` adds to `smaller` shows from this corner. Only the
+// tops need looking at, since whatever covers a column's top covers its sides too.
+pub fn hides_added_crates(smaller: Pile, larger: Pile, corner: Corner) -> Bool {
+  proved require smaller.floor == larger.floor
+
+  before = turned(smaller, corner)
+  after = turned(larger, corner)
+  for row, heights in after.heights {
+    for file, height in heights {
+      if height > before.heights[row][file] and hidden_halves(after, row, file) < 2 { return false }
+    }
+  }
+
+  true
+}
+
 // Returns the pile, turned so that this corner is at the front right.
 pub fn turned(pile: Pile, corner: Corner) -> Pile {
   claim every way: Showing { tops(result, :front_right, way) == tops(pile, corner, way) }

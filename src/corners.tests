@@ -1,6 +1,6 @@
 import ./piles { Height }
-import ./rays { best_by_rays, obstruction_by_rays }
-import ./samples { pile, scattered_pile }
+import ./rays { best_by_rays, obstruction_by_rays, shows_added_crate }
+import ./samples { each_pile, pile, scattered_pile }
 
 test "hidden tops are those that no ray reaches" (floor: Floor, tallest: Height, seed: u32) {
   subject = scattered_pile(floor, tallest, seed)
@@ -59,4 +59,26 @@ test "the shared corner is the first that rays find best for both piles" (
 
 test "turning doesn't mirror a pile" {
   expect turned(pile("123/456"), :front_left) == pile("41/52/63")
+}
+
+test "an added crate that shows by half a top isn't hidden" {
+  expect hides_added_crates(pile("13/11"), pile("13/21"), :front_right)
+  expect not hides_added_crates(pile("13/11"), pile("23/11"), :front_right)
+  expect not hides_added_crates(pile("13/11"), pile("13/21"), :back_left)
+}
+
+test "added crates are hidden just when no ray reaches a top or a side of one" {
+  (floor, corner) = (Floor { width: 3, depth: 2 }, each(Corner.all))
+  each_pile(floor, 3, larger => {
+    for row, heights in larger.heights {
+      for file, height in heights {
+        for lower in 0..height {
+          var smaller = larger
+          smaller.heights[row][file] = lower
+          expect hides_added_crates(smaller, larger, corner)
+            != shows_added_crate(smaller, larger, corner)
+        }
+      }
+    }
+  })
 }

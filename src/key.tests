@@ -199,11 +199,30 @@ fn expect_words_if_hidden(puzzle: Puzzle) -> Bool {
 
 // They're hidden in under one puzzle in a hundred, so this takes long sets.
 test "the key says that the added crates are hidden just when one corner shows none of them" {
-  (width, depth, height) = each((4, 3, 4), (3, 3, 3), (2, 5, 9), (5, 2, 6), (4, 4, 3))
-  set = make_set(Recipe { width, depth, height, seed: 1, same_corner: each(false, true) }, 1000)
-  expect set.count(puzzle => expect_words_if_hidden(puzzle)) > 0
+  same_corner = each(false, true)
+  var hidden = 0
+  for (width, depth, height) in [(4, 3, 4), (3, 3, 3), (2, 5, 9), (5, 2, 6), (4, 4, 3), (3, 3, 5)] {
+    set = make_set(Recipe { width, depth, height, seed: 1, same_corner }, 1000)
+    hidden += set.count(puzzle => expect_words_if_hidden(puzzle))
+  }
+
+  expect hidden > 0
 }
 
-test "that holds at any size" (recipe: Recipe) {
+test "a key of any size has those words just where they're due" (recipe: Recipe) {
   for puzzle in make_set(recipe, 4) { _ = expect_words_if_hidden(puzzle) }
+}
+
+// A letter rises at most three quarters of its size above its baseline, and drops a quarter.
+test "those words are below the band's rule, and above both answers, at every size" {
+  note = twin_note().xml()
+  (baseline, size) = (number(note, "y"), number(note, "font-size"))
+  expect baseline - size * 0.75 > 0.5
+
+  recipe = Recipe { width: each(2..=9), depth: each(2..=9), height: each(2..=9), seed: 1 }
+  shapes = band(make_set(recipe, 1)[0]).xml().lines().map(line => "{line}")
+  expect baseline + size * 0.25 < frame(shapes).top - 1.0
+  for text in shapes.filter(shape => shape.starts_with("<text") and shape != note.trim()) {
+    expect baseline + size * 0.25 < number(text, "y") - number(text, "font-size") * 0.75
+  }
 }

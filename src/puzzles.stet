@@ -1,6 +1,6 @@
 // Solved puzzles, and sets of them that are made from a seed.
 import random
-import ./corners { Corner, best_corner, best_shared_corner, is_best_corner }
+import ./corners { Corner, best_corner, best_shared_corner, hides_added_crates, is_best_corner }
 import ./fewest { smallest_pile }
 import ./levels { Grade, Level, is_of_level, level_of }
 import ./most { largest_pile }
@@ -50,6 +50,12 @@ pub fn Puzzle.corners(self) -> (Corner, Corner) {
 
   if @shared_corner is some(corner) { return (corner, corner) }
   (best_corner(@fewest), best_corner(@most))
+}
+
+// Whether the key draws both piles from one corner, and none of the crates that `most` adds shows.
+pub fn Puzzle.has_twin_drawings(self) -> Bool {
+  (fewest_corner, most_corner) = @corners()
+  fewest_corner == most_corner and hides_added_crates(@fewest, @most, most_corner)
 }
 
 // If the floor or the pile were just 1 in any direction, only one pile would fit the views.

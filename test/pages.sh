@@ -1,12 +1,15 @@
 #!/bin/sh
-# A seed's pages are byte for byte those that a tutor already has.
+# A seed's pages are byte for byte those that a tutor already has, apart from the key's words about
+# hidden crates.
 set -eu
 
 # Takes a width, a depth, a height, a seed and a count, and the digest of the pages as listed. Any
 # other options come last.
 expect_pages() {
   "$PROGRAM" set --width "$1" --depth "$2" --height "$3" --seed "$4" --count "$5" ${7-} > listed
-  (cd set && cat $(cat ../listed)) | sha256sum | tee digest
+  (cd set && cat $(cat ../listed)) \
+    | sed '/^<text [^>]*>Added crates hidden: compare the plans<\/text>$/d' \
+    | sha256sum | tee digest
   grep -q "^$6 " digest
 }
 
