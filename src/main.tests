@@ -336,3 +336,13 @@ test "the key says so where two counts stand over the same picture" with scenari
     }
   })
 }
+
+// In puzzle 1, two 1s meet on the gap at the front right.
+test "the working's heading promises no cross where two 1s meet" with scenarios {
+  with_tool(() => {
+    expect run_command("out --seed 6 --working") == listed("4x3x4-seed6", "sheet-1 key-1 working-1")
+    expect saved("out/4x3x4-seed6-working-1.svg").contains(
+      ">Where equal numbers above 1 meet, one shared column (a ring) can do for both, but not on a gap (a cross).<"
+    )
+  })
+}
