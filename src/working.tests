@@ -160,3 +160,32 @@ test "the longest sums and the largest plan stay in their band" {
   expect taken_down_to < tops[1] - tops[0]
   expect margins.all(text => number(text, "y") + 1.0 < tops[1] - tops[0])
 }
+
+// Returns the least number that the heading promises a mark for, where two of it meet.
+fn least_marked(printed: Str) -> Int {
+  rule = printed.cut_text(">Where equal numbers ").1 else panic("the heading explains the marks")
+  if rule.starts_with("meet") { return 1 }
+  (rule.trim_prefix("above ").cut(' ').0.to_int() else panic("{rule} has no number")) + 1
+}
+
+test "a student who follows the heading puts the marks where the plan has them" (recipe: Recipe) {
+  printed = page(make_set(recipe, 4), 1, "")
+  least = least_marked(printed)
+  for part in bands(printed) {
+    views = pile(read_plan(groups(part, "plan")[0])).views()
+    var on_columns = List<(Int, Int)>(), on_gaps = List<(Int, Int)>()
+    for row, side in views.side {
+      for file, front in views.front {
+        if front != side or front < least { continue }
+        if views.top[row][file] { on_columns.push((row, file)) } else { on_gaps.push((row, file)) }
+      }
+    }
+
+    expect read_crosses(part) == on_gaps
+
+    // There are only such rings, and no room for another.
+    rings = read_rings(part)
+    expect rings.all(square => on_columns.has(square))
+    expect on_columns.all(((row, file)) => rings.any(square => square.0 == row or square.1 == file))
+  }
+}
