@@ -148,7 +148,8 @@ not their width, so on the sheet and the key they can't tell whether long ones o
 - The key says that the added crates are hidden just where they are, and at every size those words
   are above everything else in the puzzle's two answers.
 - The working shows its puzzle's level, the key's plan and the sums, with each ring and cross on its
-  square, in dark ink. Chromium finds nothing overlapping on a page of it at each size.
+  square, in dark ink, where its heading says they go. Chromium finds nothing overlapping on a page
+  of it at each size.
 - Every size has a page of puzzles. Twelve of each level can be made at every size from 3 each way
   up, and within ten seconds at a height of 2 on every floor from 4 each way up. That's tried with
   one seed, with `--same-corner` and without, and with more where hard puzzles are rarest, at 4 by 4

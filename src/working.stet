@@ -24,7 +24,7 @@ pub fn page(set: [Puzzle], first_number: Int, footer: Str) -> Text {
     instructions: [
       "For the fewest, start with one crate on each square that the top view covers. That’s the bottom layer.",
       "Each front number (below the plan) and side number (beside it) needs a column that tall in its line.",
-      "Where equal numbers meet, one shared column (a ring) can do for both, but not on a gap (a cross).",
+      "Where equal numbers above 1 meet, one shared column (a ring) can do for both, but not on a gap (a cross).",
       "Share as many as you can, with no two in one line. Each column adds its height, less its bottom crate.",
       "For the most, build each covered square up to the smaller of its two numbers. Add the rows, front to back.",
     ],

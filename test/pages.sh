@@ -1,6 +1,6 @@
 #!/bin/sh
 # A seed's pages are byte for byte those that a tutor already has, apart from the key's words about
-# hidden crates.
+# hidden crates, and the "above 1" in the working's heading.
 set -eu
 
 # Takes a width, a depth, a height, a seed and a count, and the digest of the pages as listed. Any
@@ -9,6 +9,7 @@ expect_pages() {
   "$PROGRAM" set --width "$1" --depth "$2" --height "$3" --seed "$4" --count "$5" ${7-} > listed
   (cd set && cat $(cat ../listed)) \
     | sed '/^<text [^>]*>Added crates hidden: compare the plans<\/text>$/d' \
+    | sed 's/>Where equal numbers above 1 meet,/>Where equal numbers meet,/' \
     | sha256sum | tee digest
   grep -q "^$6 " digest
 }
