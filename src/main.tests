@@ -174,14 +174,26 @@ test "the smallest size has four medium puzzles, and a mixed set of three" with 
 }
 
 test "a level that runs out is named, and nothing is saved" with scenarios {
-  (level, count, found) = each(("easy", 2, "1 different easy"), ("mixed", 4, "0 different hard"))
+  (level, count, message) = each(
+    ("mixed", 4, "no hard puzzles of this size; ask for another level or size"),
+    ("easy", 2, "only 1 easy puzzle of this size; ask for fewer, or another size"),
+    ("medium", 5, "only 4 different medium puzzles of this size; ask for fewer, or another size"),
+  )
   with_tool(() => {
-    expect run_command("out {smallest_size} --level {level} -n {count}") == CommandResult {
-      exit_code: 2,
-      stderr: "crates: found only {found} puzzles of this size; ask for fewer, or another size\n",
-    }
-
+    expect run_command("out {smallest_size} --level {level} -n {count}")
+      == CommandResult { exit_code: 2, stderr: "crates: found {message}\n" }
     expect read_file("out/2x2x2-{level}-seed1-sheet-1.svg") is none
+  })
+}
+
+test "where a level has no puzzles, it doesn't advise asking for fewer" with scenarios {
+  (option, condition) = each(("", ""), (" --same-corner", " with --same-corner"))
+  with_tool(() => {
+    expect run_command("out --width 3 --depth 3 --height 2 --level hard --seed 1{option}")
+      == CommandResult {
+        exit_code: 2,
+        stderr: "crates: found no hard puzzles of this size{condition}; ask for another level or size\n",
+      }
   })
 }
 
@@ -283,13 +295,13 @@ test "the largest and smallest sizes have same-corner sets" with scenarios {
 
 test "a same-corner set that runs out says so, and nothing is saved" with scenarios {
   (options, stem, found, advice) = each(
-    ("-n 6", "2x2x2", "5 different", "a larger"),
-    ("-n 2 --level easy", "2x2x2-easy", "1 different easy", "another"),
+    ("-n 6", "2x2x2", "5 different puzzles", "a larger"),
+    ("-n 2 --level easy", "2x2x2-easy", "1 easy puzzle", "another"),
   )
   with_tool(() => {
     expect run_command("out {smallest_size} {options} --same-corner") == CommandResult {
       exit_code: 2,
-      stderr: "crates: found only {found} puzzles of this size with --same-corner; ask for fewer, or {advice} size\n",
+      stderr: "crates: found only {found} of this size with --same-corner; ask for fewer, or {advice} size\n",
     }
 
     expect read_file("out/{stem}-same-corner-seed1-sheet-1.svg") is none
