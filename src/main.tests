@@ -358,3 +358,27 @@ test "the working's heading promises no cross where two 1s meet" with scenarios 
     )
   })
 }
+
+test "whatever runs out, the count reads as English, and the advice works" with scenarios {
+  (width, depth, height) = each((2, 2, 2), (2, 2, 3), (3, 2, 2), (2, 3, 2))
+  level = each("", " --level easy", " --level medium", " --level hard", " --level mixed")
+  corners = each("", " --same-corner")
+  size = "--width {width} --depth {depth} --height {height} --seed 1{corners}"
+  with_tool(() => {
+    refusal = run_command("out {size}{level} -n 1000")
+    expect refusal.exit_code == 2 and refusal.stdout == ""
+
+    message = refusal.stderr
+    found = message.words().filter_map(word => word.to_int()).first() else 0
+    expect message.contains("found no ") == (found == 0)
+    expect message.contains(" puzzle of ") == (found == 1)
+    expect message.contains(" different ") == (found > 1)
+
+    if message.contains("fewer") {
+      expect run_command("out {size}{level} -n {found}").exit_code == 0
+    } else {
+      expect message.contains("another level")
+      expect run_command("out {size} --level easy -n 1").exit_code == 0
+    }
+  })
+}
