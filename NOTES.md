@@ -42,6 +42,8 @@
   the command names any level and `--same-corner`, says how many such puzzles it found, and saves
   nothing. 2 by 2 and 2 high has five puzzles, with or without `--same-corner`: one easy and four
   medium.
+- If it found none of a level, it advises another level or size. Otherwise it advises fewer, or
+  another size.
 - It has found no hard puzzles at a height of 2 on a floor with a side under 4, and a 2 by 2 floor
   has none at any height.
 - The count has no limit.

@@ -65,9 +65,18 @@ fn main() -> u8 {
   run(options) catch e {
     condition: LogLine = if options.same_corner { " with --same-corner" } else { "" }
     return match e {
+      // Every size has a page of puzzles, so only a level can come down to one or none.
       puzzles.TooFew { found, level: none } => io.report(
         2,
         "crates: found only {found} different puzzles of this size{condition}; ask for fewer, or a larger size",
+      )
+      puzzles.TooFew { found: 0, level: some(level) } => io.report(
+        2,
+        "crates: found no {level.name} puzzles of this size{condition}; ask for another level or size",
+      )
+      puzzles.TooFew { found: 1, level: some(level) } => io.report(
+        2,
+        "crates: found only 1 {level.name} puzzle of this size{condition}; ask for fewer, or another size",
       )
       puzzles.TooFew { found, level: some(level) } => io.report(
         2,
