@@ -30,12 +30,15 @@
 13. A puzzle on the key says "Added crates hidden: compare the plans", once, exactly when both
     drawings have one corner and no part of any crate that "most" adds shows. The words overlap
     nothing.
+14. On a floor of 8 squares or more, the top view always has a gap.
 
 ## Other rules that a user would notice
 - The side view is from the right, so the front is on its left. Top views and floor plans have the
   front at the bottom.
 - A pile is one patch of squares joined by their edges, and may have holes. It reaches all four
   edges of the floor, covers at least three fifths of it, and is exactly as tall as was asked for.
+- A pile leaves an eighth of the floor bare, rounded down, unless it needs more squares to reach all
+  four edges.
 - The two answers always differ, by at least one less than the floor's shorter side.
 - No two puzzles in a set have the same views. A turned or mirrored puzzle isn't a repeat.
 - Where rule 12 doesn't apply, if 20,000 piles in a row give no new puzzle of the level that's due,

@@ -36,6 +36,9 @@ and 220 MB at the largest, or 45 and 240 with `--working`. Large sizes also have
 by 9 and 9 high, those on the key's drawings are under 4 points, so read the floor plan, whose digits
 are about 7.
 
+On a floor of 8 squares or more, such as the default, the top view always has a gap. Only the 2 by 2,
+2 by 3 and 3 by 2 floors are ever covered whole.
+
 ## Levels and the working
 
 Each number in the front and side views needs a column that tall in its line. A *crossing* is a
@@ -159,7 +162,7 @@ not their width, so on the sheet and the key they can't tell whether long ones o
 - `--working` changes no other page. Without `--same-corner`, six sample sets are byte for byte what
   they were before that option.
 - A pile is one patch, which reaches all four edges of the floor and covers three fifths of it or
-  more.
+  more. On six small floors, 2 high, the command makes every puzzle that NOTES.md's rules allow.
 - A seed gives the same set again, and a longer set begins with the same puzzles. A run with no seed
   makes a new set.
 - Saving replaces pages of the same name, leaves other files alone, and stops at the first failure.

@@ -382,3 +382,13 @@ test "whatever runs out, the count reads as English, and the advice works" with 
     }
   })
 }
+
+test "3 by 3 and 2 high has 207 easy puzzles, since none covers the whole floor" with scenarios {
+  with_tool(() => {
+    expect run_command("out --width 3 --depth 3 --height 2 --level easy --seed 5 -n 208")
+      == CommandResult {
+        exit_code: 2,
+        stderr: "crates: found only 207 different easy puzzles of this size; ask for fewer, or another size\n",
+      }
+  })
+}

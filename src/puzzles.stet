@@ -218,7 +218,7 @@ fn random_ceilings(lines: Int, height: Layers, edit rng: random.Rng) -> List<Int
 }
 
 // Grows one patch of squares, as (row, file), until it reaches all four edges of the floor and
-// covers at least three fifths of it.
+// covers at least three fifths of it. On a floor of 8 squares or more, it stops with a gap left.
 fn random_footprint(floor: Floor, edit rng: random.Rng) -> List<(Int, Int)> {
   area = floor.width * floor.depth
   least_size = rng.between((area * 3).ceil_div(5), area - area / 8)

@@ -1,6 +1,6 @@
 import ./model { level_name }
 import ./rays { best_by_rays }
-import ./samples { pile }
+import ./samples { each_pile, pile }
 
 const usual = Recipe { width: 4, depth: 3, height: 4, seed: 1 }
 
@@ -45,6 +45,7 @@ fn expect_as_promised(puzzle: Puzzle, recipe: Recipe) {
 
   covered = views.top.sum(row => row.count(is_covered => is_covered))
   expect covered * 5 >= recipe.width * recipe.depth * 3
+  if recipe.width * recipe.depth >= 8 { expect covered < recipe.width * recipe.depth }
 
   spread = puzzle.most.crate_count() - puzzle.fewest.crate_count()
   expect spread > 0
@@ -73,6 +74,41 @@ test "a long set reaches the least cover and the least spread, and goes no lower
   expect covers.min() == least_cover
   expect set.map(puzzle => puzzle.most.crate_count() - puzzle.fewest.crate_count()).min()
     == least_spread
+}
+
+// Returns the views of every puzzle that NOTES.md's rules allow, by trying every pile.
+fn allowed_views(floor: Floor, height: Height) -> Set<Views> {
+  area = floor.width * floor.depth
+  var counts = Map<Views, List<Int>>()
+  each_pile(floor, height, subject => {
+    counts.get_or_insert(subject.views(), []).push(subject.crate_count())
+  })
+
+  var allowed = Set<Views>()
+  for views, crates in counts {
+    covered = views.top.sum(row => row.count(is_covered => is_covered))
+    spread = crates.sorted()[crates.size - 1] - crates.sorted()[0]
+    if views.front.has(height)
+        and not views.front.has(0)
+        and not views.side.has(0)
+        and is_one_patch(views.top)
+        and covered * 5 >= area * 3
+        and (area < 8 or covered < area)
+        and spread + 1 >= min(floor.width, floor.depth) {
+      allowed.add(views)
+    }
+  }
+
+  allowed
+}
+
+// A rule that nobody has written down would make the set run out early.
+test "on floors either side of 8 squares, it makes just the puzzles that the written rules allow" {
+  (width, depth) = each((2, 2), (2, 3), (3, 2), (2, 4), (4, 2), (3, 3))
+  allowed = allowed_views(Floor { width, depth }, 2)
+  recipe = Recipe { width, depth, height: 2, seed: 1 }
+  expect Set.of(views_of(make_set(recipe, allowed.size))) == allowed
+  expect make_set(recipe, allowed.size + 1) fails TooFew { found: allowed.size, level: none }
 }
 
 test "a set has no repeats" {
