@@ -1,11 +1,7 @@
 # Notes
 
 ## Open questions about the spec
-- Should `--same-corner` leave puzzles out? In about 3 puzzles in 10 at the default size, and over
-  half at the largest, no corner is best for both piles. The ticket doesn't lift rule 5, and calls
-  such a set a set of its own, so it passes over those puzzles. Keeping them would mean drawing one
-  pile from a corner that hides more of it. About half of those at the default size would only
-  half-hide more tops, which rule 5 allows, but "today's order" for ties is taken to forbid.
+None.
 
 ## Rules that must always hold
 1. Both piles in the key look exactly like the puzzle from the front, the side and the top.
@@ -57,8 +53,7 @@
 - Only a hard puzzle's working says what ignoring the gaps gives, which is the fewest recounted as
   if each height shared the smaller of its two counts.
 - The working fits its page without overlapping at every size, and its marks need no color.
-- Pages with the same name are replaced, and the folder's other files are left alone. If a save
-  fails, the pages before it stay.
+- If a save fails, the pages before it stay.
 - If the list's reader stops early, as `head` does, every page is still saved, and that's no error.
 - Several piles may have the fewest crates, and the key shows one of them.
 - Without `--same-corner`, each pile has its own best corner, so a puzzle's two drawings may face

@@ -28,6 +28,9 @@ them in a browser to print them.
 | `--working` | adds a page after each key that shows how to reach its answers | off |
 | `--same-corner` | draws each puzzle's two piles from one corner | off |
 
+A run replaces the pages that it lists, and leaves every other file alone. So a shorter run of a set
+replaces its first pages, even with fewer puzzles on them, and the longer run's other pages stay.
+
 It exits with 2 for a request that it can't meet, and with 1 if it can't save a page or print
 the list.
 
@@ -53,7 +56,8 @@ in one line.
 | hard | leave some height with fewer shares than both its front numbers and its side numbers, so a student who ignores them gets too few |
 
 The level that you ask for is in each page's name, as in `4x3x4-hard-seed7-sheet-1.svg`, and at its
-foot.
+foot. Sets of one seed at different levels may share puzzles, so use another seed for a student who
+has seen one of them.
 
 You can count on a set of twelve, of any level or mixed, at every size from 3 each way up, and at a
 height of 2 on every floor from 4 each way up. Hard puzzles 2 high are rare, so those sets take up
@@ -86,10 +90,11 @@ Now and then, with the option or without, both piles are drawn from one corner a
 "most" adds is out of sight, so the two drawings look the same. That puzzle on the key then says
 "Added crates hidden: compare the plans", as puzzle 3 of `--seed 11 --same-corner` does.
 
-Neither pile is harder to see for it, because the set has only puzzles in which one corner is best
-for both. That passes over about 3 in 10 at the default size, and over half at the largest. So it's
-a set of its own, and a seed may give other puzzles with the option than without. Each page says so
-at its foot and in its name, after any level, as in `4x3x4-hard-same-corner-seed8-sheet-1.svg`.
+Neither pile is harder to see for it, because the set passes over puzzles that have no corner best
+for both, even where the corners differ only in how many tops they half hide. That's about 3 in 10
+at the default size, and over half at the largest. So it's a set of its own, and **its key doesn't
+answer a plain set's sheets**, even with the same seed. Each page says "same corner" at its foot and
+in its name, after any level, as in `4x3x4-hard-same-corner-seed8-sheet-1.svg`.
 
 It works with every other option, and you can count on a set of twelve at the same sizes.
 

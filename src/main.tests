@@ -108,6 +108,17 @@ test "a page of the same name is replaced, and other files are left alone" with 
   })
 }
 
+test "a shorter run replaces the pages that it lists, and leaves the rest" with scenarios {
+  with_tool(() => {
+    names = run_command("long --seed 7 -n 8 --working").stdout.lines().map(name => "{name}")
+    expect names.size == 6 and run_command("out --seed 7 -n 8 --working").exit_code == 0
+
+    expect run_command("out --seed 7 -n 1") == listed("4x3x4-seed7", "sheet-1 key-1")
+    for name in names[..2] { expect bands(saved("out/{name}")).size == 1 }
+    for name in names[2..] { expect saved("out/{name}") == saved("long/{name}") }
+  })
+}
+
 test "if a page can't be saved, it stops there, and lists only those before it" with scenarios {
   with_tool(() => {
     // This makes a folder that has the name of the first key.
