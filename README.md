@@ -118,6 +118,8 @@ The corners:
   corner meets a crate. The rays are traced to a thousandth of a crate (src/sight.stet).
 - In a same-corner set, each puzzle's two piles are given one corner, which is best for both.
 - If two piles have such a corner, the search finds one. Which corner wins a tie is only tested.
+- A puzzle is picked for the words "Added crates hidden" exactly when both piles have one corner,
+  and every ray to the eye from inside a crate that "most" adds meets another column.
 
 The sets:
 - A set has as many puzzles as you asked for, and no two have the same views.

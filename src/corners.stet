@@ -2,7 +2,10 @@
 part proofs/corners
 
 import ./piles { Floor, Pile }
-import ./sight { Showing, crate, height_at, is_blocked, is_in_column, one_top, showing, sky, tops }
+import ./sight {
+  Showing, crate, height_at, is_behind_another, is_blocked, is_growth_hidden, is_hidden_above,
+  is_in_column, one_top, showing, sky, tops,
+}
 
 // `turns` is how many quarter turns bring the corner to the front right. The two edges are those
 // that meet there, as they appear in the drawing. Ties go to the corner that's listed first.
@@ -88,9 +91,11 @@ pub fn obstruction(pile: Pile, corner: Corner) -> Obstruction {
 // tops need looking at, since whatever covers a column's top covers its sides too.
 pub fn hides_added_crates(smaller: Pile, larger: Pile, corner: Corner) -> Bool {
   proved require smaller.floor == larger.floor
+  claim result == is_growth_hidden(smaller, larger, corner)
 
   before = turned(smaller, corner)
   after = turned(larger, corner)
+  proof grown_tops_decide(smaller, larger, corner, before, after)
   for row, heights in after.heights {
     for file, height in heights {
       if height > before.heights[row][file] and hidden_halves(after, row, file) < 2 { return false }
@@ -103,12 +108,14 @@ pub fn hides_added_crates(smaller: Pile, larger: Pile, corner: Corner) -> Bool {
 // Returns the pile, turned so that this corner is at the front right.
 pub fn turned(pile: Pile, corner: Corner) -> Pile {
   claim every way: Showing { tops(result, :front_right, way) == tops(pile, corner, way) }
+  claim is_turned(pile, corner, corner.turns, result, :front_right)
 
   var facing = pile
   spec var eye = corner
   for turn in 0..corner.turns {
     invariant eye.turns == corner.turns - turn
     invariant every way: Showing { tops(facing, eye, way) == tops(pile, corner, way) }
+    invariant is_turned(pile, corner, turn, facing, eye)
 
     spec before = facing
     facing = quarter_turn(facing)
@@ -116,6 +123,7 @@ pub fn turned(pile: Pile, corner: Corner) -> Pile {
       turn_keeps_tops(before, facing, eye, way)
     }
 
+    proof one_more_turn(pile, corner, turn, before, eye, facing)
     spec eye = moved(eye)
   }
 

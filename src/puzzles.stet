@@ -6,6 +6,7 @@ import ./levels { Grade, Level, is_of_level, level_of }
 import ./most { largest_pile }
 import ./piles { Floor, Height, Pile, Views, casts, crates_in, max_height, max_span }
 import ./shares { Partners, covered_squares, crates_above, has_shared_columns, is_best_sharing }
+import ./sight { is_growth_hidden }
 
 pub type Puzzle {
   pub readonly views: Views,
@@ -54,6 +55,8 @@ pub fn Puzzle.corners(self) -> (Corner, Corner) {
 
 // Whether the key draws both piles from one corner, and none of the crates that `most` adds shows.
 pub fn Puzzle.has_twin_drawings(self) -> Bool {
+  claim result == (@corners().0 == @corners().1 and is_growth_hidden(@fewest, @most, @corners().1))
+
   (fewest_corner, most_corner) = @corners()
   fewest_corner == most_corner and hides_added_crates(@fewest, @most, most_corner)
 }

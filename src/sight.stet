@@ -61,6 +61,51 @@ pub spec fn meets_crate(
   )
 }
 
+// Whether no part of the crates that `larger` adds to `smaller` can be seen.
+pub spec fn is_growth_hidden(smaller: Pile, larger: Pile, corner: Corner) -> Bool {
+  every row in 0..larger.floor.depth {
+    every file in 0..larger.floor.width {
+      is_hidden_above(larger, corner, row, file, height_at(smaller, row, file))
+    }
+  }
+}
+
+// Looks at every point inside a column's crates above this level, and on its top.
+pub spec fn is_hidden_above(pile: Pile, corner: Corner, row: Int, file: Int, level: Int) -> Bool {
+  every z in level * crate + 1..=height_at(pile, row, file) * crate {
+    every x in 1..crate {
+      every y in 1..crate { is_behind_another(pile, corner, row, file, x, y, z) }
+    }
+  }
+}
+
+// Whether the ray to the eye from a point in a column meets some other column.
+pub spec fn is_behind_another(
+  pile: Pile,
+  corner: Corner,
+  row: Int,
+  file: Int,
+  x: Int,
+  y: Int,
+  z: Int,
+) -> Bool {
+  any rise in 1..=sky {
+    any other_row in 0..pile.floor.depth {
+      any other_file in 0..pile.floor.width {
+        (other_row != row or other_file != file)
+          and is_in_column(
+            pile,
+            other_row,
+            other_file,
+            file * crate + x + if corner is :front_right | :back_right { rise } else { -rise },
+            row * crate + y + if corner is :back_left | :back_right { rise } else { -rise },
+            z + rise,
+          )
+      }
+    }
+  }
+}
+
 pub spec fn is_in_pile(pile: Pile, x: Int, y: Int, z: Int) -> Bool {
   any row in 0..pile.floor.depth {
     any file in 0..pile.floor.width { is_in_column(pile, row, file, x, y, z) }

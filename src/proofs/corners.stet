@@ -207,3 +207,155 @@ proof fn turn_keeps_showing(before: Pile, after: Pile, corner: Corner, row: Int,
     }
   }
 }
+
+// The row and the file that a square is in, after up to three quarter turns of its floor.
+spec fn turned_row(floor: Floor, turns: Int, row: Int, file: Int) -> Int {
+  match turns {
+    0 => row
+    1 => file
+    2 => floor.depth - 1 - row
+    else => floor.width - 1 - file
+  }
+}
+
+spec fn turned_file(floor: Floor, turns: Int, row: Int, file: Int) -> Int {
+  match turns {
+    0 => file
+    1 => floor.depth - 1 - row
+    2 => floor.width - 1 - file
+    else => row
+  }
+}
+
+// Each column has moved with its square, and its top looks from `eye` as it did from `corner`.
+spec fn is_turned(pile: Pile, corner: Corner, turns: Int, facing: Pile, eye: Corner) -> Bool {
+  facing.floor.width == (if turns % 2 == 0 { pile.floor.width } else { pile.floor.depth })
+    and facing.floor.depth == (if turns % 2 == 0 { pile.floor.depth } else { pile.floor.width })
+    and every row in 0..pile.floor.depth {
+      every file in 0..pile.floor.width { has_moved(pile, corner, turns, facing, eye, row, file) }
+    }
+}
+
+spec fn has_moved(
+  pile: Pile,
+  corner: Corner,
+  turns: Int,
+  facing: Pile,
+  eye: Corner,
+  row: Int,
+  file: Int,
+) -> Bool {
+  new_row = turned_row(pile.floor, turns, row, file)
+  new_file = turned_file(pile.floor, turns, row, file)
+  height_at(facing, new_row, new_file) == height_at(pile, row, file)
+    and showing(facing, eye, new_row, new_file) == showing(pile, corner, row, file)
+}
+
+proof fn one_more_turn(
+  pile: Pile,
+  corner: Corner,
+  turns: Int,
+  before: Pile,
+  eye: Corner,
+  after: Pile,
+) {
+  require 0 <= turns < 3,
+    is_turned(pile, corner, turns, before, eye),
+    is_quarter_turn(before, after)
+  claim is_turned(pile, corner, turns + 1, after, moved(eye))
+
+  prove every row in 0..pile.floor.depth {
+    every file in 0..pile.floor.width {
+      has_moved(pile, corner, turns + 1, after, moved(eye), row, file)
+    }
+  } by {
+    prove has_moved(pile, corner, turns, before, eye, row, file)
+    turn_keeps_showing(
+      before,
+      after,
+      eye,
+      turned_row(pile.floor, turns, row, file),
+      turned_file(pile.floor, turns, row, file),
+    )
+  }
+}
+
+// The column is no taller than it was, or its top is hidden.
+spec fn hides_new_top(smaller: Pile, larger: Pile, corner: Corner, row: Int, file: Int) -> Bool {
+  height_at(larger, row, file) <= height_at(smaller, row, file)
+    or showing(larger, corner, row, file) == :hidden
+}
+
+spec fn hides_new_tops(smaller: Pile, larger: Pile, corner: Corner) -> Bool {
+  every row in 0..larger.floor.depth {
+    every file in 0..larger.floor.width { hides_new_top(smaller, larger, corner, row, file) }
+  }
+}
+
+proof fn grown_tops_decide(smaller: Pile, larger: Pile, corner: Corner, before: Pile, after: Pile) {
+  require smaller.floor == larger.floor
+  require is_turned(smaller, corner, corner.turns, before, :front_right)
+  require is_turned(larger, corner, corner.turns, after, :front_right)
+  claim is_growth_hidden(smaller, larger, corner) == hides_new_tops(before, after, :front_right)
+
+  floor = larger.floor
+  prove every row in 0..floor.depth {
+    every file in 0..floor.width {
+      is_hidden_above(larger, corner, row, file, height_at(smaller, row, file)) == hides_new_top(
+        before,
+        after,
+        :front_right,
+        turned_row(floor, corner.turns, row, file),
+        turned_file(floor, corner.turns, row, file),
+      )
+    }
+  } by {
+    prove has_moved(smaller, corner, corner.turns, before, :front_right, row, file)
+    prove has_moved(larger, corner, corner.turns, after, :front_right, row, file)
+    top_decides(larger, corner, row, file, height_at(smaller, row, file))
+  }
+
+  // Turning the rest of the way round takes each square back to where it came from.
+  back = (4 - corner.turns) % 4
+  prove every row in 0..after.floor.depth {
+    every file in 0..after.floor.width {
+      if is_growth_hidden(smaller, larger, corner) {
+        hides_new_top(before, after, :front_right, row, file)
+      }
+    }
+  } by {
+    old_row = turned_row(after.floor, back, row, file)
+    old_file = turned_file(after.floor, back, row, file)
+    prove 0 <= old_row < floor.depth and 0 <= old_file < floor.width
+    prove turned_row(floor, corner.turns, old_row, old_file) == row
+      and turned_file(floor, corner.turns, old_row, old_file) == file
+    prove if is_growth_hidden(smaller, larger, corner) {
+      is_hidden_above(larger, corner, old_row, old_file, height_at(smaller, old_row, old_file))
+    }
+  }
+}
+
+// A ray from lower down a column passes right below one from its top, and no crate floats.
+proof fn top_decides(pile: Pile, corner: Corner, row: Int, file: Int, level: Int) {
+  require 0 <= row < pile.floor.depth, 0 <= file < pile.floor.width, level >= 0
+  claim is_hidden_above(pile, corner, row, file, level)
+    == (height_at(pile, row, file) <= level or showing(pile, corner, row, file) == :hidden)
+
+  top = height_at(pile, row, file) * crate
+  prove every x in 1..crate {
+    every y in 1..crate {
+      is_blocked(pile, corner, row, file, x, y)
+        == is_behind_another(pile, corner, row, file, x, y, top)
+    }
+  }
+
+  prove every z in 0..=top {
+    every x in 1..crate {
+      every y in 1..crate {
+        if is_behind_another(pile, corner, row, file, x, y, top) {
+          is_behind_another(pile, corner, row, file, x, y, z)
+        }
+      }
+    }
+  }
+}
