@@ -125,6 +125,7 @@ The sets:
 - A set has as many puzzles as you asked for, and no two have the same views.
 - Each puzzle has the floor and the height that you asked for. Its answers differ by at least the
   floor's shorter side minus one, which is 2 crates on a 4 by 3 floor.
+- On a floor of 8 squares or more, each puzzle's top view has a gap.
 - With `--level`, each puzzle has that level, and a mixed set goes easy, medium, medium, hard.
 - These hold whenever a set is made. At the sizes where you can count on twelve, the command never
   gives up on a set of twelve or fewer. That its search ends, and how soon, is only tested.

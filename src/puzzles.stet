@@ -1,4 +1,6 @@
 // Solved puzzles, and sets of them that are made from a seed.
+part proofs/gaps
+
 import random
 import ./corners { Corner, best_corner, best_shared_corner, hides_added_crates, is_best_corner }
 import ./fewest { smallest_pile }
@@ -89,13 +91,14 @@ fn is_sure_of_more(recipe: Recipe, set_size: Int) -> Bool {
 }
 
 // The puzzle has the recipe's floor and exactly its height, and its answers differ by at least one
-// less than the floor's shorter side.
+// less than the floor's shorter side. On a floor of 8 squares or more, its top view has a gap.
 spec fn is_as_asked(puzzle: Puzzle, recipe: Recipe) -> Bool {
   spread = crates_in(puzzle.most) - crates_in(puzzle.fewest)
   puzzle.views.floor == Floor { width: recipe.width, depth: recipe.depth }
     and puzzle.views.front.has(recipe.height)
     and every height in puzzle.views.front { height <= recipe.height }
     and (spread + 1 >= recipe.width or spread + 1 >= recipe.depth)
+    and (recipe.width * recipe.depth < 8 or any row in puzzle.views.top { row.has(false) })
 }
 
 // The puzzle at this position in a set has the level that the grade asks for.
@@ -197,6 +200,12 @@ fn random_pile(recipe: Recipe, edit rng: random.Rng) -> Pile {
     every height in row { height <= recipe.height }
   }
 
+  claim if recipe.width * recipe.depth >= 8 {
+    any row in 0..recipe.depth {
+      any file in 0..recipe.width { result.heights[row][file] == 0 }
+    }
+  }
+
   floor = Floor { width: recipe.width, depth: recipe.depth }
   covered = random_footprint(floor, edit rng)
   row_ceilings = random_ceilings(floor.depth, recipe.height, edit rng)
@@ -204,6 +213,10 @@ fn random_pile(recipe: Recipe, edit rng: random.Rng) -> Pile {
 
   var heights = List.filled(floor.depth, List.filled(floor.width, Height(0)))
   for (row, file) in covered {
+    invariant every y in 0..floor.depth {
+      every x in 0..floor.width { covered.has((y, x)) or heights[y][x] == 0 }
+    }
+
     ceiling = min(row_ceilings[row], file_ceilings[file])
     heights[row][file] = if rng.chance(0.6) { ceiling } else { rng.between(1, ceiling) }
   }
@@ -223,13 +236,20 @@ fn random_ceilings(lines: Int, height: Layers, edit rng: random.Rng) -> List<Int
 // Grows one patch of squares, as (row, file), until it reaches all four edges of the floor and
 // covers at least three fifths of it. On a floor of 8 squares or more, it stops with a gap left.
 fn random_footprint(floor: Floor, edit rng: random.Rng) -> List<(Int, Int)> {
+  proved require floor.width >= 2 and floor.depth >= 2
+  claim if floor.width * floor.depth >= 8 { leaves_gap(floor, result) }
+
   area = floor.width * floor.depth
   least_size = rng.between((area * 3).ceil_div(5), area - area / 8)
 
   var patch = List<(Int, Int)>(), rows = Set<Int>(), files = Set<Int>()
   var fringe: List<(Int, Int)> = [(rng.below(floor.depth), rng.below(floor.width))]
   while patch.size < least_size or rows.size < floor.depth or files.size < floor.width {
+    invariant if area >= 8 { leaves_gap(floor, patch) }
+    invariant every square in patch { rows.has(square.0) and files.has(square.1) }
+
     (row, file) = fringe.swap_remove(rng.below(fringe.size))
+    proof room_for_one_more(floor, patch, rows, files, (row, file))
     patch.push((row, file))
     rows.add(row)
     files.add(file)

@@ -1,0 +1,56 @@
+// The proof that a growing patch stops before it covers the floor.
+part of puzzles
+
+spec fn leaves_gap(floor: Floor, patch: [(Int, Int)]) -> Bool {
+  any row in 0..floor.depth {
+    any file in 0..floor.width { not patch.has((row, file)) }
+  }
+}
+
+// A patch only grows while it's two squares short of the floor, or misses a whole line.
+proof fn room_for_one_more(
+  floor: Floor,
+  patch: [(Int, Int)],
+  rows: Set<Int>,
+  files: Set<Int>,
+  next: (Int, Int),
+) {
+  require floor.width >= 2, floor.depth >= 2
+  require every square in patch { rows.has(square.0) and files.has(square.1) }
+  claim if patch.size + 1 < floor.width * floor.depth
+      or rows.size < floor.depth
+      or files.size < floor.width {
+    leaves_gap(floor, patch + [next])
+  }
+
+  grown = patch + [next]
+  if not leaves_gap(floor, grown) {
+    covering_takes_area(floor, grown)
+    prove every row in 0..floor.depth { rows.has(row) } by {
+      prove grown.has((row, 0)) and grown.has((row, 1))
+      prove patch.has((row, 0)) or patch.has((row, 1))
+    }
+
+    prove every file in 0..floor.width { files.has(file) } by {
+      prove grown.has((0, file)) and grown.has((1, file))
+      prove patch.has((0, file)) or patch.has((1, file))
+    }
+
+    pigeonhole(range_list(0, floor.depth), row => row, rows.keys())
+    pigeonhole(range_list(0, floor.width), file => file, files.keys())
+  }
+}
+
+proof fn covering_takes_area(floor: Floor, patch: [(Int, Int)]) {
+  require not leaves_gap(floor, patch)
+  claim patch.size >= floor.width * floor.depth
+
+  area = floor.width * floor.depth
+  numbers = patch.map(square => square.0 * floor.width + square.1)
+  prove every number in 0..area { numbers.has(number) } by {
+    prove 0 <= number / floor.width < floor.depth
+    prove patch.has((number / floor.width, number % floor.width))
+  }
+
+  pigeonhole(range_list(0, area), number => number, numbers)
+}
