@@ -115,6 +115,8 @@ pub fn turned(pile: Pile, corner: Corner) -> Pile {
   for turn in 0..corner.turns {
     invariant eye.turns == corner.turns - turn
     invariant every way: Showing { tops(facing, eye, way) == tops(pile, corner, way) }
+
+    // It isn't only the counts that stay the same: each column's top looks as it did.
     invariant is_turned(pile, corner, turn, facing, eye)
 
     spec before = facing

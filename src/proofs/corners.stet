@@ -269,7 +269,6 @@ proof fn one_more_turn(
       has_moved(pile, corner, turns + 1, after, moved(eye), row, file)
     }
   } by {
-    prove has_moved(pile, corner, turns, before, eye, row, file)
     turn_keeps_showing(
       before,
       after,
@@ -310,8 +309,6 @@ proof fn grown_tops_decide(smaller: Pile, larger: Pile, corner: Corner, before: 
       )
     }
   } by {
-    prove has_moved(smaller, corner, corner.turns, before, :front_right, row, file)
-    prove has_moved(larger, corner, corner.turns, after, :front_right, row, file)
     top_decides(larger, corner, row, file, height_at(smaller, row, file))
   }
 
@@ -326,12 +323,8 @@ proof fn grown_tops_decide(smaller: Pile, larger: Pile, corner: Corner, before: 
   } by {
     old_row = turned_row(after.floor, back, row, file)
     old_file = turned_file(after.floor, back, row, file)
-    prove 0 <= old_row < floor.depth and 0 <= old_file < floor.width
     prove turned_row(floor, corner.turns, old_row, old_file) == row
       and turned_file(floor, corner.turns, old_row, old_file) == file
-    prove if is_growth_hidden(smaller, larger, corner) {
-      is_hidden_above(larger, corner, old_row, old_file, height_at(smaller, old_row, old_file))
-    }
   }
 }
 
@@ -346,16 +339,6 @@ proof fn top_decides(pile: Pile, corner: Corner, row: Int, file: Int, level: Int
     every y in 1..crate {
       is_blocked(pile, corner, row, file, x, y)
         == is_behind_another(pile, corner, row, file, x, y, top)
-    }
-  }
-
-  prove every z in 0..=top {
-    every x in 1..crate {
-      every y in 1..crate {
-        if is_behind_another(pile, corner, row, file, x, y, top) {
-          is_behind_another(pile, corner, row, file, x, y, z)
-        }
-      }
     }
   }
 }

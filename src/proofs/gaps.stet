@@ -26,15 +26,9 @@ proof fn room_for_one_more(
   grown = patch + [next]
   if not leaves_gap(floor, grown) {
     covering_takes_area(floor, grown)
-    prove every row in 0..floor.depth { rows.has(row) } by {
-      prove grown.has((row, 0)) and grown.has((row, 1))
-      prove patch.has((row, 0)) or patch.has((row, 1))
-    }
+    prove every row in 0..floor.depth { rows.has(row) }
 
-    prove every file in 0..floor.width { files.has(file) } by {
-      prove grown.has((0, file)) and grown.has((1, file))
-      prove patch.has((0, file)) or patch.has((1, file))
-    }
+    prove every file in 0..floor.width { files.has(file) }
 
     pigeonhole(range_list(0, floor.depth), row => row, rows.keys())
     pigeonhole(range_list(0, floor.width), file => file, files.keys())
@@ -48,7 +42,6 @@ proof fn covering_takes_area(floor: Floor, patch: [(Int, Int)]) {
   area = floor.width * floor.depth
   numbers = patch.map(square => square.0 * floor.width + square.1)
   prove every number in 0..area { numbers.has(number) } by {
-    prove 0 <= number / floor.width < floor.depth
     prove patch.has((number / floor.width, number % floor.width))
   }
 
