@@ -33,8 +33,8 @@ None.
   front at the bottom.
 - A pile is one patch of squares joined by their edges, and may have holes. It reaches all four
   edges of the floor, covers at least three fifths of it, and is exactly as tall as was asked for.
-- A pile leaves an eighth of the floor bare, rounded down, unless it needs more squares to reach all
-  four edges.
+- A pile leaves at least an eighth of the floor bare, rounded down, unless it needs more squares to
+  reach all four edges.
 - The two answers always differ, by at least one less than the floor's shorter side.
 - No two puzzles in a set have the same views. A turned or mirrored puzzle isn't a repeat.
 - Where rule 12 doesn't apply, if 20,000 piles in a row give no new puzzle of the level that's due,

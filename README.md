@@ -39,8 +39,8 @@ and 220 MB at the largest, or 45 and 240 with `--working`. Large sizes also have
 by 9 and 9 high, those on the key's drawings are under 4 points, so read the floor plan, whose digits
 are about 7.
 
-On a floor of 8 squares or more, such as the default, the top view always has a gap. Only the 2 by 2,
-2 by 3 and 3 by 2 floors are ever covered whole.
+On a floor of 8 squares or more, such as the default, the top view always has a gap. Only the
+2 by 2, 2 by 3 and 3 by 2 floors are ever covered whole.
 
 ## Levels and the working
 
@@ -56,8 +56,7 @@ in one line.
 | hard | leave some height with fewer shares than both its front numbers and its side numbers, so a student who ignores them gets too few |
 
 The level that you ask for is in each page's name, as in `4x3x4-hard-seed7-sheet-1.svg`, and at its
-foot. Sets of one seed at different levels may share puzzles, so use another seed for a student who
-has seen one of them.
+foot. Sets of one seed at different levels may share puzzles.
 
 You can count on a set of twelve, of any level or mixed, at every size from 3 each way up, and at a
 height of 2 on every floor from 4 each way up. Hard puzzles 2 high are rare, so those sets take up
@@ -167,8 +166,8 @@ not their width, so on the sheet and the key they can't tell whether long ones o
   and 2 high.
 - Corners that tie go in the order front right, front left, back right, back left.
 - A same-corner set passes over no puzzle that has a corner that's best for both piles.
-- `--working` changes no other page. Without `--same-corner`, six sample sets are byte for byte what
-  they were before that option.
+- `--working` changes no other page. Nine sample sets are byte for byte what earlier versions made,
+  apart from the key's words about hidden crates and one line of the working's heading.
 - A pile is one patch, which reaches all four edges of the floor and covers three fifths of it or
   more. On six small floors, 2 high, the command makes every puzzle that NOTES.md's rules allow.
 - A seed gives the same set again, and a longer set begins with the same puzzles. A run with no seed
