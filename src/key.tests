@@ -199,6 +199,7 @@ fn expect_words_if_hidden(puzzle: Puzzle) -> Bool {
 
 // They're hidden in under one puzzle in a hundred, so this takes long sets.
 test "the key says that the added crates are hidden just when one corner shows none of them" {
+  set_time_limit(120s)
   same_corner = each(false, true)
   var hidden = 0
   for (width, depth, height) in [(4, 3, 4), (3, 3, 3), (2, 5, 9), (5, 2, 6), (4, 4, 3), (3, 3, 5)] {

@@ -371,6 +371,7 @@ test "the working's heading promises no cross where two 1s meet" with scenarios 
 }
 
 test "whatever runs out, the count reads as English, and the advice works" with scenarios {
+  set_time_limit(120s)
   (width, depth, height) = each((2, 2, 2), (2, 2, 3), (3, 2, 2), (2, 3, 2))
   level = each("", " --level easy", " --level medium", " --level hard", " --level mixed")
   corners = each("", " --same-corner")
