@@ -1,25 +1,18 @@
 // Splits a set of puzzles into pages, and names their files.
 import ./key
-import ./levels { Grade }
 import ./puzzles { Puzzle, Recipe }
 import ./sheet
 import ./svg { puzzles_per_page }
 import ./working
 
-// Passes each page to `save`, with its file's name. The name has the whole recipe and any grade, so
-// that sets can share a folder and a page is never mistaken for one of another set.
-pub fn each_page<E>(
-  recipe: Recipe,
-  grade: Grade?,
-  set: [Puzzle],
-  with_working: Bool,
-  save: fn(Str, Str) fails E,
-) {
+// Passes each page to `save`, with its file's name. The name has the whole recipe, so that sets can
+// share a folder and a page is never mistaken for one of another set.
+pub fn each_page<E>(recipe: Recipe, set: [Puzzle], with_working: Bool, save: fn(Str, Str) fails E) {
   size = "{recipe.width}x{recipe.depth}x{recipe.height}"
   var stem = "{size}", origin = "Size {size}"
-  if grade is some(asked) {
-    stem.add("-{asked.name}")
-    origin.add(" · level {asked.name}")
+  if recipe.grade is some(grade) {
+    stem.add("-{grade.name}")
+    origin.add(" · level {grade.name}")
   }
 
   if recipe.same_corner {

@@ -1,10 +1,10 @@
-import ./puzzles { make_set }
 import ./reading { attribute, frame, number }
+import ./samples { ungraded_set }
 
 // Returns a full page each of the sheet, the key and the working.
 fn full_pages(recipe: Recipe) -> List<Text> {
   var pages = List<Text>()
-  each_page(recipe, none, make_set(recipe, 4), true, (_, page) => pages.push(page))
+  each_page(recipe, ungraded_set(recipe, 4), true, (_, page) => pages.push(page))
   expect pages.size == 3
   pages
 }

@@ -5,7 +5,7 @@ import ./reading {
   all_words, attribute, bands, digit_center, digit_in, frame, groups, number, read_plan, vertices,
   words,
 }
-import ./samples { pile }
+import ./samples { pile, ungraded_set }
 
 test "a worked example" {
   printed = page([Puzzle(pile("330/212"))], 1, "")
@@ -16,7 +16,7 @@ test "a worked example" {
 }
 
 test "the count, the plan and the drawing all show the same pile" (recipe: Recipe) {
-  puzzle = make_set(recipe, 1)[0]
+  puzzle = ungraded_set(recipe, 1)[0]
   printed = page([puzzle], 1, "")
   for at, (title, expected, left) in [
     ("Fewest", puzzle.fewest, 20.0),
@@ -61,7 +61,7 @@ data Printed {
 
 // Returns the eight answers on a full page of the key.
 fn printed_answers(recipe: Recipe) -> List<Printed> {
-  printed = page(make_set(recipe, 4), 1, "")
+  printed = page(ungraded_set(recipe, 4), 1, "")
   [captions, floors, crates, plans, margins, arrows] = [
     "caption", "floor", "crates", "plan", "margins", "arrow",
   ].map(name => groups(printed, name)) else panic("there are six names")
@@ -172,7 +172,7 @@ test "each drawing is beside its own plan, and below its own count" (recipe: Rec
 }
 
 test "each answer has the number of its puzzle" (recipe: Recipe) {
-  set = make_set(recipe, 4)
+  set = ungraded_set(recipe, 4)
   printed = bands(page(set, 9, ""))
   expect printed.map(part => all_words(part)[0]) == ["9", "10", "11", "12"]
   for at, puzzle in set {
@@ -211,7 +211,7 @@ test "the key says that the added crates are hidden just when one corner shows n
 }
 
 test "a key of any size has those words just where they're due" (recipe: Recipe) {
-  for puzzle in make_set(recipe, 4) { _ = expect_words_if_hidden(puzzle) }
+  for puzzle in ungraded_set(recipe, 4) { _ = expect_words_if_hidden(puzzle) }
 }
 
 // A letter rises at most three quarters of its size above its baseline, and drops a quarter.

@@ -41,17 +41,18 @@ fn run(options: Options) {
     depth: options.depth,
     height: options.height,
     seed,
+    grade: options.level,
     same_corner: options.same_corner,
   }
 
-  set = puzzles.make_set(recipe, options.count, options.level)
+  set = puzzles.make_set(recipe, options.count)
 
   folder = options.folder.path()
   io.make_folders(folder)
 
   // The pages matter more than their list, so a failure to print it waits until they're saved.
   var listing_error: io.Error? = none
-  booklet.each_page(recipe, options.level, set, options.working, (name, page) => {
+  booklet.each_page(recipe, set, options.working, (name, page) => {
     io.save("{folder}/{name}", page)
     io.write_stdout("{name}\n") catch e { listing_error = e }
   })

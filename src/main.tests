@@ -158,7 +158,7 @@ fn listed(stem: Str, pages: Str) -> CommandResult {
 
 test "the level asked for is in each page's name and at its foot" with scenarios {
   grade = each(Grade.all)
-  set = puzzles.make_set(Recipe { width: 4, depth: 3, height: 4, seed: 7 }, 5, grade)
+  set = puzzles.make_set(Recipe { width: 4, depth: 3, height: 4, seed: 7, grade }, 5)
   stem = "4x3x4-{grade.name}-seed7"
   with_tool(() => {
     expect run_command("out --seed 7 --level {grade.name} -n 5")
@@ -269,8 +269,8 @@ test "--same-corner draws seed 7's four puzzles from one corner each" with scena
 }
 
 test "same corner comes after the level, in each page's name and at its foot" with scenarios {
-  recipe = Recipe { width: 4, depth: 3, height: 4, seed: 8, same_corner: true }
-  set = puzzles.make_set(recipe, 5, Grade.hard)
+  recipe = Recipe { width: 4, depth: 3, height: 4, seed: 8, grade: :hard, same_corner: true }
+  set = puzzles.make_set(recipe, 5)
   stem = "4x3x4-hard-same-corner-seed8"
   with_tool(() => {
     expect run_command("out --same-corner --level hard --seed 8 -n 5")
@@ -285,8 +285,8 @@ test "same corner comes after the level, in each page's name and at its foot" wi
 }
 
 test "a same-corner set can be mixed, and have its working" with scenarios {
-  recipe = Recipe { width: 4, depth: 3, height: 4, seed: 1, same_corner: true }
-  set = puzzles.make_set(recipe, 4, Grade.mixed)
+  recipe = Recipe { width: 4, depth: 3, height: 4, seed: 1, grade: :mixed, same_corner: true }
+  set = puzzles.make_set(recipe, 4)
   with_tool(() => {
     expect run_command("out --seed 1 --level mixed --working --same-corner")
       == listed("4x3x4-mixed-same-corner-seed1", "sheet-1 key-1 working-1")

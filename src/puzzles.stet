@@ -67,12 +67,13 @@ pub fn Puzzle.has_twin_drawings(self) -> Bool {
 pub type Squares = Int where 2 <= it <= max_span
 pub type Layers = Int where 2 <= it <= max_height
 
-// Everything that decides a set's puzzles, apart from their levels.
+// Everything that decides a set's puzzles.
 pub data Recipe {
   width: Squares,
   depth: Squares,
   height: Layers,
   seed: u64,
+  grade: Grade? = none,  // without one, the puzzles may have any level
   same_corner: Bool = false,
 }
 
@@ -126,9 +127,8 @@ spec fn all_differ(set: [Puzzle]) -> Bool {
   }
 }
 
-// Returns `count` different puzzles, of any level if there's no grade. A larger count gives the
-// same ones first.
-pub fn make_set(recipe: Recipe, count: Int, grade: Grade? = none) -> List<Puzzle> {
+// Returns `count` different puzzles. A larger count gives the same ones first.
+pub fn make_set(recipe: Recipe, count: Int) -> List<Puzzle> {
   require count >= 0
 
   // A tutor is never told that a size has run out, where she's been promised twelve of each level.
@@ -141,7 +141,7 @@ pub fn make_set(recipe: Recipe, count: Int, grade: Grade? = none) -> List<Puzzle
   }
 
   claim if succeeds {
-    every position, puzzle in result { is_as_graded(puzzle, position, grade) }
+    every position, puzzle in result { is_as_graded(puzzle, position, recipe.grade) }
   }
 
   claim if succeeds {
@@ -153,7 +153,7 @@ pub fn make_set(recipe: Recipe, count: Int, grade: Grade? = none) -> List<Puzzle
     invariant every puzzle in set { is_as_asked(puzzle, recipe) and seen.has(puzzle.views) }
     invariant all_differ(set)
 
-    level = grade?.level_at(set.size)
+    level = recipe.grade?.level_at(set.size)
     if misses == max_misses and not is_sure_of_more(recipe, set.size) {
       fail TooFew { found: set.count(puzzle => has_level(puzzle, level)), level }
     }

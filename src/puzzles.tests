@@ -1,6 +1,6 @@
 import ./model { level_name }
 import ./rays { best_by_rays }
-import ./samples { each_pile, pile }
+import ./samples { each_pile, pile, ungraded_set }
 
 const usual = Recipe { width: 4, depth: 3, height: 4, seed: 1 }
 
@@ -55,7 +55,7 @@ fn expect_as_promised(puzzle: Puzzle, recipe: Recipe) {
 }
 
 test "a puzzle is one pile of the size asked for, with answers well apart" (recipe: Recipe) {
-  for puzzle in make_set(recipe, 4) { expect_as_promised(puzzle, recipe) }
+  for puzzle in ungraded_set(recipe, 4) { expect_as_promised(puzzle, recipe) }
 }
 
 test "every size has a page of such puzzles" {
@@ -136,11 +136,11 @@ test "it only gives up after 20,000 misses in a row, and not in all" {
 // Seed 13 misses 20,000 times before its first puzzle.
 test "a set of rare puzzles begins the same way, however many are asked for" {
   set_time_limit(120s)
-  low = Recipe { width: 4, depth: 4, height: 2, seed: 13 }
-  set = make_set(low, 12, Grade.hard)
+  low = Recipe { width: 4, depth: 4, height: 2, seed: 13, grade: :hard }
+  set = make_set(low, 12)
   expect levels_of(set) == twelve_levels(:hard)
   for puzzle in set { expect_as_promised(puzzle, low) }
-  expect make_set(low, 2, Grade.hard) == set[..2]
+  expect make_set(low, 2) == set[..2]
 }
 
 // A tutor may have only the seed at the foot of an old sheet.
@@ -163,9 +163,10 @@ test "a graded set has its levels, and keeps every other rule" (recipe: Recipe, 
     width: max(recipe.width, 3),
     depth: max(recipe.depth, 3),
     height: max(recipe.height, 3),
+    grade,
   }
 
-  set = make_set(roomy, 6, grade)
+  set = make_set(roomy, 6)
   expect levels_of(set) == twelve_levels(grade)[..6]
   expect Set.of(views_of(set)).size == 6
   for puzzle in set { expect_as_promised(puzzle, roomy) }
@@ -175,21 +176,32 @@ test "a graded set has its levels, and keeps every other rule" (recipe: Recipe, 
 test "the rarest levels have twelve puzzles" {
   (width, depth, height) = each((3, 3, 3), (9, 3, 3), (3, 3, 9), (9, 9, 3))
   (grade, same_corner) = (each(Grade.all), each(false, true))
-  set = make_set(Recipe { width, depth, height, seed: 1, same_corner }, 12, grade)
+  set = make_set(Recipe { width, depth, height, seed: 1, grade, same_corner }, 12)
   expect levels_of(set) == twelve_levels(grade)
   expect Set.of(views_of(set)).size == 12
 }
 
 test "a longer graded set begins with the same puzzles" {
-  (grade, count) = (each(Grade.all), each(1..9))
-  expect views_of(make_set(usual, count, grade)) == views_of(make_set(usual, 9, grade))[..count]
+  (recipe, count) = (Recipe { ..usual, grade: each(Grade.all) }, each(1..9))
+  expect views_of(make_set(recipe, count)) == views_of(make_set(recipe, 9))[..count]
 }
 
 test "when a level runs out, only that level's puzzles are counted" {
   smallest = Recipe { width: 2, depth: 2, height: 2, seed: 1, same_corner: each(false, true) }
-  expect make_set(smallest, 2, Grade.easy) fails TooFew { found: 1, level: some(:easy) }
-  expect make_set(smallest, 5, Grade.medium) fails TooFew { found: 4, level: some(:medium) }
-  expect make_set(smallest, 4, Grade.mixed) fails TooFew { found: 0, level: some(:hard) }
+  expect make_set(Recipe { ..smallest, grade: :easy }, 2) fails TooFew {
+    found: 1,
+    level: some(:easy),
+  }
+
+  expect make_set(Recipe { ..smallest, grade: :medium }, 5) fails TooFew {
+    found: 4,
+    level: some(:medium),
+  }
+
+  expect make_set(Recipe { ..smallest, grade: :mixed }, 4) fails TooFew {
+    found: 0,
+    level: some(:hard),
+  }
 }
 
 const same_corner_seven = Recipe { ..usual, seed: 7, same_corner: true }
@@ -214,10 +226,9 @@ test "a same-corner set passes over just the puzzles that have no corner best fo
 }
 
 test "a longer same-corner set begins with the same puzzles and corners" (grade: Grade?) {
-  longest = make_set(same_corner_seven, 12, grade)
-  for count in 1..=12 {
-    expect make_set(same_corner_seven, count, grade) == longest[..count]
-  }
+  recipe = Recipe { ..same_corner_seven, grade }
+  longest = make_set(recipe, 12)
+  for count in 1..=12 { expect make_set(recipe, count) == longest[..count] }
 }
 
 // Here the set runs out with puzzles still to be found, none of which has a shared corner.

@@ -1,6 +1,7 @@
-// Piles for the other tests.
+// Piles and puzzles for the other tests.
 import random
 import ./piles { Floor, Height, Pile, Span }
+import ./puzzles { Puzzle, Recipe, make_set }
 
 // Reads a floor plan such as "310/021", which lists the front row first.
 pub fn pile(plan: Str) -> Pile {
@@ -30,4 +31,9 @@ pub fn scattered_pile(floor: Floor, tallest: Height, seed: u32) -> Pile {
   }))
 
   Pile { floor, heights }
+}
+
+// Returns puzzles for a generated recipe, without its grade, since small sizes lack some levels.
+pub fn ungraded_set(recipe: Recipe, count: Int) -> List<Puzzle> {
+  make_set(Recipe { ..recipe, grade: none }, count)
 }

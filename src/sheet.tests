@@ -1,6 +1,6 @@
-import ./puzzles { Recipe, make_set }
+import ./puzzles { Recipe }
 import ./reading { all_words, attribute, bands, frame, groups, is_near, number, words }
-import ./samples { pile }
+import ./samples { pile, ungraded_set }
 
 // Returns a view's squares as they lie on the paper, from the top down, with # for a crate.
 fn picture(shapes: [Text]) -> List<Text> {
@@ -68,7 +68,7 @@ fn outline_of(rows: [Text]) -> List<Int> {
 }
 
 fn full_page(recipe: Recipe) -> (List<Views>, Text) {
-  set = make_set(recipe, 4).map(puzzle => puzzle.views)
+  set = ungraded_set(recipe, 4).map(puzzle => puzzle.views)
   printed = page(set, 1, "the footer")
   (set, printed)
 }
@@ -140,7 +140,7 @@ fn is_same_edge(a: (Point, Point), b: (Point, Point)) -> Bool {
 }
 
 test "a view is only its words, its squares, and a line around the filled ones" (recipe: Recipe) {
-  for view in groups(page([make_set(recipe, 1)[0].views], 1, ""), "view") {
+  for view in groups(page([ungraded_set(recipe, 1)[0].views], 1, ""), "view") {
     filled = view.filter(shape => shape.starts_with("<rect") and shape.contains(crate_fill))
     blanks = view.filter(shape => shape.starts_with("<rect") and shape.contains(`fill="none"`))
     lines = view
@@ -161,7 +161,7 @@ test "a view is only its words, its squares, and a line around the filled ones" 
 }
 
 test "the views are side by side, in squares of one size" (recipe: Recipe) {
-  views = groups(page([make_set(recipe, 1)[0].views], 1, ""), "view")
+  views = groups(page([ungraded_set(recipe, 1)[0].views], 1, ""), "view")
   unit = number(views[0].filter(shape => shape.starts_with("<rect"))[0], "width")
   var taken_up_to = svg.left_margin
   for at, (across, up) in [

@@ -5,7 +5,7 @@ import ./puzzles { Recipe, make_set }
 import ./reading {
   all_words, attribute, bands, digit_center, frame, groups, is_near, number, read_plan, words,
 }
-import ./samples { pile, scattered_pile }
+import ./samples { pile, scattered_pile, ungraded_set }
 
 // Returns the (row, file) of the square that a mark is in the middle of, going by the printed plan.
 fn square_at(band: Str, point: Point) -> (Int, Int) {
@@ -93,7 +93,7 @@ fn expect_to_explain(printed: Str, answer: Str) {
 }
 
 test "each puzzle's working explains the key's answer of the same number" (recipe: Recipe) {
-  set = make_set(recipe, 4)
+  set = ungraded_set(recipe, 4)
   printed = bands(page(set, 9, ""))
   expect printed.map(part => all_words(part)[0]) == ["9", "10", "11", "12"]
   for at, answer in bands(key.page(set, 9, "")) {
@@ -169,7 +169,7 @@ fn least_marked(printed: Str) -> Int {
 }
 
 test "a student who follows the heading puts the marks where the plan has them" (recipe: Recipe) {
-  printed = page(make_set(recipe, 4), 1, "")
+  printed = page(ungraded_set(recipe, 4), 1, "")
   least = least_marked(printed)
   for part in bands(printed) {
     views = pile(read_plan(groups(part, "plan")[0])).views()
