@@ -1,12 +1,11 @@
 // Solved puzzles, and sets of them that are made from a seed.
-part proofs/gaps
-
 import random
 import ./corners { Corner, best_corner, best_shared_corner, hides_added_crates, is_best_corner }
 import ./fewest { smallest_pile }
 import ./levels { Grade, Level, is_of_level, level_of }
 import ./most { largest_pile }
-import ./piles { Floor, Height, Pile, Views, casts, crates_in, max_height, max_span }
+import ./piles { Floor, Pile, Views, casts, crates_in, max_height, max_span }
+import ./random_piles { random_pile }
 import ./shares { Partners, covered_squares, crates_above, has_shared_columns, is_best_sharing }
 import ./sight { is_growth_hidden }
 
@@ -148,6 +147,7 @@ pub fn make_set(recipe: Recipe, count: Int) -> List<Puzzle> {
     every puzzle in result { (puzzle.shared_corner is not none) == recipe.same_corner }
   }
 
+  floor = Floor { width: recipe.width, depth: recipe.depth }
   var rng = random.new(recipe.seed), set = List<Puzzle>(), seen = Set<Views>(), misses = 0
   while set.size < count {
     invariant every puzzle in set { is_as_asked(puzzle, recipe) and seen.has(puzzle.views) }
@@ -158,7 +158,7 @@ pub fn make_set(recipe: Recipe, count: Int) -> List<Puzzle> {
       fail TooFew { found: set.count(puzzle => has_level(puzzle, level)), level }
     }
 
-    var puzzle = Puzzle(random_pile(recipe, edit rng))
+    var puzzle = Puzzle(random_pile(floor, recipe.height, edit rng))
     if seen.has(puzzle.views)
         or not is_worth_asking(puzzle, recipe)
         or not has_level(puzzle, level) {
@@ -190,74 +190,4 @@ fn has_level(puzzle: Puzzle, level: Level?) -> Bool { level is none or puzzle.le
 fn is_worth_asking(puzzle: Puzzle, recipe: Recipe) -> Bool {
   spread = puzzle.most.crate_count() - puzzle.fewest.crate_count()
   puzzle.views.front.has(recipe.height) and spread >= min(recipe.width, recipe.depth) - 1
-}
-
-// Gives each line a ceiling of its own. Without those, nearly every line of a large floor would
-// have a column of full height, and the outlines would be plain rectangles.
-fn random_pile(recipe: Recipe, edit rng: random.Rng) -> Pile {
-  claim result.floor == Floor { width: recipe.width, depth: recipe.depth }
-  claim every row in result.heights {
-    every height in row { height <= recipe.height }
-  }
-
-  claim if recipe.width * recipe.depth >= 8 {
-    any row in 0..recipe.depth {
-      any file in 0..recipe.width { result.heights[row][file] == 0 }
-    }
-  }
-
-  floor = Floor { width: recipe.width, depth: recipe.depth }
-  covered = random_footprint(floor, edit rng)
-  row_ceilings = random_ceilings(floor.depth, recipe.height, edit rng)
-  file_ceilings = random_ceilings(floor.width, recipe.height, edit rng)
-
-  var heights = List.filled(floor.depth, List.filled(floor.width, Height(0)))
-  for (row, file) in covered {
-    invariant every y in 0..floor.depth {
-      every x in 0..floor.width { covered.has((y, x)) or heights[y][x] == 0 }
-    }
-
-    ceiling = min(row_ceilings[row], file_ceilings[file])
-    heights[row][file] = if rng.chance(0.6) { ceiling } else { rng.between(1, ceiling) }
-  }
-
-  Pile { floor, heights }
-}
-
-fn random_ceilings(lines: Int, height: Layers, edit rng: random.Rng) -> List<Int> {
-  claim every ceiling in result { ceiling <= height }
-
-  var ceilings = List<Int>()
-  for _ in 0..lines { ceilings.push(rng.between(1, height)) }
-  ceilings[rng.below(lines)] = height
-  ceilings
-}
-
-// Grows one patch of squares, as (row, file), until it reaches all four edges of the floor and
-// covers at least three fifths of it. On a floor of 8 squares or more, it stops with a gap left.
-fn random_footprint(floor: Floor, edit rng: random.Rng) -> List<(Int, Int)> {
-  proved require floor.width >= 2 and floor.depth >= 2
-  claim if floor.width * floor.depth >= 8 { leaves_gap(floor, result) }
-
-  area = floor.width * floor.depth
-  least_size = rng.between((area * 3).ceil_div(5), area - area / 8)
-
-  var patch = List<(Int, Int)>(), rows = Set<Int>(), files = Set<Int>()
-  var fringe: List<(Int, Int)> = [(rng.below(floor.depth), rng.below(floor.width))]
-  while patch.size < least_size or rows.size < floor.depth or files.size < floor.width {
-    invariant if area >= 8 { leaves_gap(floor, patch) }
-    invariant every square in patch { rows.has(square.0) and files.has(square.1) }
-
-    (row, file) = fringe.swap_remove(rng.below(fringe.size))
-    proof room_for_one_more(floor, patch, rows, files, (row, file))
-    patch.push((row, file))
-    rows.add(row)
-    files.add(file)
-    for next in [(row - 1, file), (row + 1, file), (row, file - 1), (row, file + 1)] {
-      is_on_floor = 0 <= next.0 < floor.depth and 0 <= next.1 < floor.width
-      if is_on_floor and not patch.has(next) { fringe.push_unique(next) }
-    }
-  }
-
-  patch
 }

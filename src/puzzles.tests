@@ -1,4 +1,5 @@
 import ./model { level_name }
+import ./piles { Height }
 import ./rays { best_by_rays }
 import ./samples { each_pile, pile, ungraded_set }
 

@@ -1,22 +1,22 @@
 // The proof that a growing patch stops before it covers the floor.
-part of puzzles
+part of random_piles
 
-spec fn leaves_gap(floor: Floor, patch: [(Int, Int)]) -> Bool {
+spec fn leaves_gap(floor: Floor, patch: [Square]) -> Bool {
   any row in 0..floor.depth {
-    any file in 0..floor.width { not patch.has((row, file)) }
+    any file in 0..floor.width { not patch.has(Square { row, file }) }
   }
 }
 
 // A patch only grows while it's two squares short of the floor, or misses a whole line.
 proof fn room_for_one_more(
   floor: Floor,
-  patch: [(Int, Int)],
+  patch: [Square],
   rows: Set<Int>,
   files: Set<Int>,
-  next: (Int, Int),
+  next: Square,
 ) {
   require floor.width >= 2, floor.depth >= 2
-  require every square in patch { rows.has(square.0) and files.has(square.1) }
+  require every square in patch { rows.has(square.row) and files.has(square.file) }
   claim if patch.size + 1 < floor.width * floor.depth
       or rows.size < floor.depth
       or files.size < floor.width {
@@ -35,14 +35,14 @@ proof fn room_for_one_more(
   }
 }
 
-proof fn covering_takes_area(floor: Floor, patch: [(Int, Int)]) {
+proof fn covering_takes_area(floor: Floor, patch: [Square]) {
   require not leaves_gap(floor, patch)
   claim patch.size >= floor.width * floor.depth
 
   area = floor.width * floor.depth
-  numbers = patch.map(square => square.0 * floor.width + square.1)
+  numbers = patch.map(square => square.row * floor.width + square.file)
   prove every number in 0..area { numbers.has(number) } by {
-    prove patch.has((number / floor.width, number % floor.width))
+    prove patch.has(Square { row: number / floor.width, file: number % floor.width })
   }
 
   pigeonhole(range_list(0, area), number => number, numbers)
