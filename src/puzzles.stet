@@ -45,6 +45,13 @@ pub fn Puzzle.new(pile: Pile) -> Puzzle {
 
 pub fn Puzzle.level(self) -> Level { level_of(@views, @partners) }
 
+// Returns the puzzle with one corner for both piles. It's none if no corner is best for both, since
+// any would then hide more of one pile than it has to.
+pub fn Puzzle.with_same_corner(take self) -> Puzzle? {
+  corner = try best_shared_corner(@fewest, @most)
+  Puzzle { ..self, shared_corner: corner }
+}
+
 // Returns the corners that the key draws `fewest` and `most` from.
 pub fn Puzzle.corners(self) -> (Corner, Corner) {
   claim is_best_corner(@fewest, result.0) and is_best_corner(@most, result.1)
@@ -147,40 +154,49 @@ pub fn make_set(recipe: Recipe, count: Int) -> List<Puzzle> {
     every puzzle in result { (puzzle.shared_corner is not none) == recipe.same_corner }
   }
 
-  floor = Floor { width: recipe.width, depth: recipe.depth }
-  var rng = random.new(recipe.seed), set = List<Puzzle>(), seen = Set<Views>(), misses = 0
+  var rng = random.new(recipe.seed), set = List<Puzzle>(), seen = Set<Views>()
   while set.size < count {
     invariant every puzzle in set { is_as_asked(puzzle, recipe) and seen.has(puzzle.views) }
     invariant all_differ(set)
 
     level = recipe.grade?.level_at(set.size)
-    if misses == max_misses and not is_sure_of_more(recipe, set.size) {
-      fail TooFew { found: set.count(puzzle => has_level(puzzle, level)), level }
-    }
-
-    var puzzle = Puzzle(random_pile(floor, recipe.height, edit rng))
-    if seen.has(puzzle.views)
-        or not is_worth_asking(puzzle, recipe)
-        or not has_level(puzzle, level) {
-      misses += 1
-      continue
-    }
-
-    // If no corner is best for both piles, any corner would hide more of one than it has to.
-    if recipe.same_corner {
-      puzzle.shared_corner = best_shared_corner(puzzle.fewest, puzzle.most)
-      if puzzle.shared_corner is none {
-        misses += 1
-        continue
-      }
-    }
-
-    misses = 0
-    seen.add(puzzle.views)
-    set.push(puzzle)
+    may_give_up = not is_sure_of_more(recipe, set.size)
+    next = next_puzzle(recipe, level, seen, may_give_up, edit rng)
+      else fail TooFew { found: set.count(puzzle => has_level(puzzle, level)), level }
+    seen.add(next.views)
+    set.push(next)
   }
 
   set
+}
+
+// Tries random piles until one gives a puzzle that the set can use, or returns none if it gives up.
+fn next_puzzle(
+  recipe: Recipe,
+  level: Level?,
+  seen: Set<Views>,
+  may_give_up: Bool,
+  edit rng: random.Rng,
+) -> Puzzle? {
+  floor = Floor { width: recipe.width, depth: recipe.depth }
+  var misses = 0
+  while misses < max_misses or not may_give_up {
+    candidate = Puzzle(random_pile(floor, recipe.height, edit rng))
+    if accepted(candidate, recipe, level, seen) is some(puzzle) { return puzzle }
+    misses += 1
+  }
+
+  none
+}
+
+// Returns the puzzle as the set would hold it, or none if the set can't use it. The corner comes
+// last, since it's the slowest to find.
+fn accepted(take puzzle: Puzzle, recipe: Recipe, level: Level?, seen: Set<Views>) -> Puzzle? {
+  if seen.has(puzzle.views) or not is_worth_asking(puzzle, recipe) or not has_level(puzzle, level) {
+    return none
+  }
+
+  if recipe.same_corner { puzzle.with_same_corner() } else { puzzle }
 }
 
 fn has_level(puzzle: Puzzle, level: Level?) -> Bool { level is none or puzzle.level() == level }
