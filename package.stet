@@ -5,7 +5,8 @@ limits src/main.stet
   may edit $1
   // The student's sheet has no way to work out an answer.
   only src/puzzles may use src/fewest.stet, src/most.stet
-  only src/puzzles may use src/random_piles.stet
+  only src/sets may use src/random_piles.stet
   only src/fewest may use src/bounds.stet
-  only src/main, src/booklet, src/puzzles, src/sums may use src/levels.stet
-  only src/main, src/booklet, src/key, src/sums, src/working may use src/puzzles.stet
+  only src/booklet, src/puzzles, src/sets, src/sums may use src/levels.stet
+  only src/booklet, src/key, src/sets, src/sums, src/working may use src/puzzles.stet
+  only src/main may use src/sets.stet

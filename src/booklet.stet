@@ -1,6 +1,7 @@
 // Splits a set of puzzles into pages, and names their files.
 import ./key
-import ./puzzles { Puzzle, Recipe }
+import ./puzzles { Puzzle }
+import ./sets { Recipe }
 import ./sheet
 import ./svg { puzzles_per_page }
 import ./working

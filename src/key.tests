@@ -1,11 +1,11 @@
 import ./corners { best_corner }
-import ./puzzles { Recipe, make_set }
 import ./rays { best_by_rays, clear_rays, shows_added_crate }
 import ./reading {
   all_words, attribute, bands, digit_center, digit_in, frame, groups, number, read_plan, vertices,
   words,
 }
 import ./samples { pile, ungraded_set }
+import ./sets { Recipe, make_set }
 
 test "a worked example" {
   printed = page([Puzzle(pile("330/212"))], 1, "")

@@ -5,7 +5,7 @@ import cli
 import io
 import ./booklet
 import ./levels { Grade }
-import ./puzzles { Layers, Recipe, Squares }
+import ./sets { Layers, Recipe, Squares }
 
 // Makes puzzles that show a pile of crates from the front, side and top, and ask for the fewest
 // and most crates that it could have. Saves them in FOLDER, as A4 pages in SVG.
@@ -45,7 +45,7 @@ fn run(options: Options) {
     same_corner: options.same_corner,
   }
 
-  set = puzzles.make_set(recipe, options.count)
+  set = sets.make_set(recipe, options.count)
 
   folder = options.folder.path()
   io.make_folders(folder)
@@ -67,19 +67,19 @@ fn main() -> u8 {
     condition: LogLine = if options.same_corner { " with --same-corner" } else { "" }
     return match e {
       // Every size has a page of puzzles, so only a level can come down to one or none.
-      puzzles.TooFew { found, level: none } => io.report(
+      sets.TooFew { found, level: none } => io.report(
         2,
         "crates: found only {found} different puzzles of this size{condition}; ask for fewer, or a larger size",
       )
-      puzzles.TooFew { found: 0, level: some(level) } => io.report(
+      sets.TooFew { found: 0, level: some(level) } => io.report(
         2,
         "crates: found no {level.name} puzzles of this size{condition}; ask for another level or size",
       )
-      puzzles.TooFew { found: 1, level: some(level) } => io.report(
+      sets.TooFew { found: 1, level: some(level) } => io.report(
         2,
         "crates: found only 1 {level.name} puzzle of this size{condition}; ask for fewer, or another size",
       )
-      puzzles.TooFew { found, level: some(level) } => io.report(
+      sets.TooFew { found, level: some(level) } => io.report(
         2,
         "crates: found only {found} different {level.name} puzzles of this size{condition}; ask for fewer, or another size",
       )

@@ -28,7 +28,7 @@ test "it saves four puzzles to a page, and lists the pages" with scenarios {
 }
 
 test "each page of the key answers the same page of the sheet" with scenarios {
-  set = puzzles.make_set(Recipe { width: 4, depth: 3, height: 4, seed: 7 }, 6)
+  set = sets.make_set(Recipe { width: 4, depth: 3, height: 4, seed: 7 }, 6)
   with_tool(() => {
     _ = run_command("out --seed 7 --count 6")
     for (number, from, to) in [(1, 0, 4), (2, 4, 6)] {
@@ -158,7 +158,7 @@ fn listed(stem: Str, pages: Str) -> CommandResult {
 
 test "the level asked for is in each page's name and at its foot" with scenarios {
   grade = each(Grade.all)
-  set = puzzles.make_set(Recipe { width: 4, depth: 3, height: 4, seed: 7, grade }, 5)
+  set = sets.make_set(Recipe { width: 4, depth: 3, height: 4, seed: 7, grade }, 5)
   stem = "4x3x4-{grade.name}-seed7"
   with_tool(() => {
     expect run_command("out --seed 7 --level {grade.name} -n 5")
@@ -219,7 +219,7 @@ test "any other level is refused" with scenarios {
 const three_pages = "sheet-1 key-1 working-1 sheet-2 key-2 working-2 sheet-3 key-3 working-3"
 
 test "the working comes after each key, and has the same puzzles" with scenarios {
-  set = puzzles.make_set(Recipe { width: 4, depth: 3, height: 4, seed: 7 }, 11)
+  set = sets.make_set(Recipe { width: 4, depth: 3, height: 4, seed: 7 }, 11)
   with_tool(() => {
     expect run_command("out --seed 7 --working -n 11") == listed("4x3x4-seed7", three_pages)
     for (number, from, to) in [(1, 0, 4), (2, 4, 8), (3, 8, 11)] {
@@ -270,7 +270,7 @@ test "--same-corner draws seed 7's four puzzles from one corner each" with scena
 
 test "same corner comes after the level, in each page's name and at its foot" with scenarios {
   recipe = Recipe { width: 4, depth: 3, height: 4, seed: 8, grade: :hard, same_corner: true }
-  set = puzzles.make_set(recipe, 5)
+  set = sets.make_set(recipe, 5)
   stem = "4x3x4-hard-same-corner-seed8"
   with_tool(() => {
     expect run_command("out --same-corner --level hard --seed 8 -n 5")
@@ -286,7 +286,7 @@ test "same corner comes after the level, in each page's name and at its foot" wi
 
 test "a same-corner set can be mixed, and have its working" with scenarios {
   recipe = Recipe { width: 4, depth: 3, height: 4, seed: 1, grade: :mixed, same_corner: true }
-  set = puzzles.make_set(recipe, 4)
+  set = sets.make_set(recipe, 4)
   with_tool(() => {
     expect run_command("out --seed 1 --level mixed --working --same-corner")
       == listed("4x3x4-mixed-same-corner-seed1", "sheet-1 key-1 working-1")

@@ -1,7 +1,8 @@
 // Piles and puzzles for the other tests.
 import random
 import ./piles { Floor, Height, Pile, Span }
-import ./puzzles { Puzzle, Recipe, make_set }
+import ./puzzles { Puzzle }
+import ./sets { Recipe, make_set }
 
 // Reads a floor plan such as "310/021", which lists the front row first.
 pub fn pile(plan: Str) -> Pile {

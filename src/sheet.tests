@@ -1,6 +1,6 @@
-import ./puzzles { Recipe }
 import ./reading { all_words, attribute, bands, frame, groups, is_near, number, words }
 import ./samples { pile, ungraded_set }
+import ./sets { Recipe }
 
 // Returns a view's squares as they lie on the paper, from the top down, with # for a crate.
 fn picture(shapes: [Text]) -> List<Text> {

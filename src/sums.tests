@@ -1,7 +1,7 @@
 import ./model { level_name, most_shares }
 import ./piles { Floor, Height }
-import ./puzzles { Recipe, make_set }
 import ./samples { each_pile, pile, scattered_pile }
+import ./sets { Recipe, make_set }
 
 fn written(puzzle: Puzzle) -> List<Text> { Sums(puzzle).lines().map(line => line.words) }
 

@@ -1,11 +1,11 @@
 import ./key
 import ./model { level_name, most_shares }
 import ./piles { Floor, Height, Pile }
-import ./puzzles { Recipe, make_set }
 import ./reading {
   all_words, attribute, bands, digit_center, frame, groups, is_near, number, read_plan, words,
 }
 import ./samples { pile, scattered_pile, ungraded_set }
+import ./sets { Recipe, make_set }
 
 // Returns the (row, file) of the square that a mark is in the middle of, going by the printed plan.
 fn square_at(band: Str, point: Point) -> (Int, Int) {
