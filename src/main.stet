@@ -5,7 +5,7 @@ import cli
 import io
 import ./booklet
 import ./levels { Grade }
-import ./sets { Layers, Recipe, Squares }
+import ./sets { Layers, Recipe, Squares, TooFew }
 
 // Makes puzzles that show a pile of crates from the front, side and top, and ask for the fewest
 // and most crates that it could have. Saves them in FOLDER, as A4 pages in SVG.
@@ -61,28 +61,27 @@ fn run(options: Options) {
   if listing_error is some(e) and e.reason is not :closed { fail e }
 }
 
+// Says how many puzzles were found, and what to ask for instead.
+fn too_few_message(too_few: TooFew, same_corner: Bool) -> LogLine {
+  (amount, advice): (LogLine, LogLine) = match too_few {
+    // Every size has a page of puzzles, so only a level can come down to one or none.
+    TooFew { found, level: none } => ("only {found} different puzzles", "fewer, or a larger size")
+    TooFew { found, level: some(level) } => match found {
+      0 => ("no {level.name} puzzles", "another level or size")
+      1 => ("only 1 {level.name} puzzle", "fewer, or another size")
+      else => ("only {found} different {level.name} puzzles", "fewer, or another size")
+    }
+  }
+
+  condition: LogLine = if same_corner { " with --same-corner" } else { "" }
+  "found {amount} of this size{condition}; ask for {advice}"
+}
+
 fn main() -> u8 {
   options = cli.read<Options>("crates") catch e { return cli.report(e) }
   run(options) catch e {
-    condition: LogLine = if options.same_corner { " with --same-corner" } else { "" }
     return match e {
-      // Every size has a page of puzzles, so only a level can come down to one or none.
-      sets.TooFew { found, level: none } => io.report(
-        2,
-        "crates: found only {found} different puzzles of this size{condition}; ask for fewer, or a larger size",
-      )
-      sets.TooFew { found: 0, level: some(level) } => io.report(
-        2,
-        "crates: found no {level.name} puzzles of this size{condition}; ask for another level or size",
-      )
-      sets.TooFew { found: 1, level: some(level) } => io.report(
-        2,
-        "crates: found only 1 {level.name} puzzle of this size{condition}; ask for fewer, or another size",
-      )
-      sets.TooFew { found, level: some(level) } => io.report(
-        2,
-        "crates: found only {found} different {level.name} puzzles of this size{condition}; ask for fewer, or another size",
-      )
+      TooFew(too_few) => io.report(2, "crates: {too_few_message(too_few, options.same_corner)}")
       io.Error(reason) => io.report(1, "crates: {reason}")
     }
   }
