@@ -3,8 +3,8 @@ part proofs/corners
 
 import ./piles { Floor, Pile }
 import ./sight {
-  Showing, crate, height_at, is_behind_another, is_blocked, is_growth_hidden, is_hidden_above,
-  is_in_column, one_top, showing, sky, tops,
+  Showing, are_added_crates_hidden, crate, height_at, is_behind_another, is_blocked,
+  is_hidden_above, is_in_column, one_top, showing, sky, tops,
 }
 
 // `turns` is how many quarter turns bring the corner to the front right. The two edges are those
@@ -44,7 +44,7 @@ pub spec fn is_best_corner(pile: Pile, corner: Corner) -> Bool {
 }
 
 // Returns the first corner that's best for both piles, if any is.
-pub fn best_shared_corner(one: Pile, other: Pile) -> Corner? {
+pub fn best_same_corner(one: Pile, other: Pile) -> Corner? {
   claim if result is some(chosen) {
     is_best_corner(one, chosen) and is_best_corner(other, chosen)
   }
@@ -91,11 +91,11 @@ pub fn obstruction(pile: Pile, corner: Corner) -> Obstruction {
 // tops need looking at, since whatever covers a column's top covers its sides too.
 pub fn hides_added_crates(smaller: Pile, larger: Pile, corner: Corner) -> Bool {
   proved require smaller.floor == larger.floor
-  claim result == is_growth_hidden(smaller, larger, corner)
+  claim result == are_added_crates_hidden(smaller, larger, corner)
 
   before = turned(smaller, corner)
   after = turned(larger, corner)
-  proof grown_tops_decide(smaller, larger, corner, before, after)
+  proof added_tops_decide(smaller, larger, corner, before, after)
   for row, heights in after.heights {
     for file, height in heights {
       if height > before.heights[row][file] and hidden_halves(after, row, file) < 2 { return false }

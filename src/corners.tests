@@ -24,36 +24,36 @@ test "the best corner is the one opposite a tower" {
 test "ties go to the front right" { expect best_corner(pile("22/22")) == :front_right }
 
 // These are the fewest and the most in puzzle 3 of seed 7.
-test "a pile gives up a tie, to share the other's best corner" {
+test "a pile gives up a tie, to take the other's best corner" {
   (fewest, most) = (pile("1101/1401/1131"), pile("1101/1401/1331"))
   expect best_corner(fewest) == :front_left and best_corner(most) == :front_right
-  expect best_shared_corner(fewest, most) == Corner.front_left
-  expect best_shared_corner(most, fewest) == Corner.front_left
+  expect best_same_corner(fewest, most) == Corner.front_left
+  expect best_same_corner(most, fewest) == Corner.front_left
 }
 
-test "no corner is shared if either pile would show less from it" {
-  expect best_shared_corner(pile("11/31"), pile("13/11")) is none
+test "there's no same corner if either pile would show less from it" {
+  expect best_same_corner(pile("11/31"), pile("13/11")) is none
 
   // In puzzle 7 of seed 7, the back left hides no more of either pile, but half-hides more of one.
-  expect best_shared_corner(pile("1144/0311/0021"), pile("1344/0333/0022")) is none
+  expect best_same_corner(pile("1144/0311/0021"), pile("1344/0333/0022")) is none
 }
 
-test "shared corners that tie go front right, front left, back right, back left" {
+test "ties for the same corner go front right, front left, back right, back left" {
   level = pile("22/22")
-  expect best_shared_corner(level, level) == Corner.front_right
-  expect best_shared_corner(level, pile("12/21")) == Corner.front_right
-  expect best_shared_corner(level, pile("21/12")) == Corner.front_left
-  expect best_shared_corner(level, pile("33/11")) == Corner.back_right
-  expect best_shared_corner(level, pile("13/11")) == Corner.back_left
+  expect best_same_corner(level, level) == Corner.front_right
+  expect best_same_corner(level, pile("12/21")) == Corner.front_right
+  expect best_same_corner(level, pile("21/12")) == Corner.front_left
+  expect best_same_corner(level, pile("33/11")) == Corner.back_right
+  expect best_same_corner(level, pile("13/11")) == Corner.back_left
 }
 
-test "the shared corner is the first that rays find best for both piles" (
+test "the same corner is the first that rays find best for both piles" (
   floor: Floor,
   tallest: Height,
   seeds: (u32, u32),
 ) {
   (one, other) = (scattered_pile(floor, tallest, seeds.0), scattered_pile(floor, tallest, seeds.1))
-  expect best_shared_corner(one, other)
+  expect best_same_corner(one, other)
     == best_by_rays(one).first_where(corner => best_by_rays(other).has(corner))
 }
 

@@ -32,11 +32,15 @@ fn band(puzzle: Puzzle) -> Html {
   (fewest_corner, most_corner) = puzzle.corners()
   fewest = answer("Fewest", puzzle.fewest, fewest_corner, 20.0)
   most = answer("Most", puzzle.most, most_corner, 110.0)
-  if puzzle.has_twin_drawings() { "{fewest}{most}{twin_note()}" } else { "{fewest}{most}" }
+  if puzzle.hides_added_crates() {
+    "{fewest}{most}{added_crates_hidden_note()}"
+  } else {
+    "{fewest}{most}"
+  }
 }
 
 // It's between the two counts and above them, so it's clear of them however wide the font is.
-fn twin_note() -> Html {
+fn added_crates_hidden_note() -> Html {
   words = "Added crates hidden: compare the plans"
   svg.text(Point { x: 108.0, y: 3.1 }, words, Lettering { size: 2.8 })
 }

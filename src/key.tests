@@ -25,7 +25,7 @@ test "the count, the plan and the drawing all show the same pile" (recipe: Recip
     planned = pile(read_plan(groups(printed, "plan")[at]))
     expect planned == expected
 
-    corner = puzzle.shared_corner else best_corner(planned)
+    corner = puzzle.same_corner else best_corner(planned)
     expect words(groups(printed, "caption")[at])
       == ["{title}: {planned.crate_count()} crates", viewpoint(planned, corner), "floor plan"]
 
@@ -216,7 +216,7 @@ test "a key of any size has those words just where they're due" (recipe: Recipe)
 
 // A letter rises at most three quarters of its size above its baseline, and drops a quarter.
 test "those words are below the band's rule, and above both answers, at every size" {
-  note = twin_note().xml()
+  note = added_crates_hidden_note().xml()
   (baseline, size) = (number(note, "y"), number(note, "font-size"))
   expect baseline - size * 0.75 > 0.5
 

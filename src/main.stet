@@ -5,19 +5,19 @@ import cli
 import io
 import ./booklet
 import ./levels { Grade }
-import ./sets { Layers, Recipe, Squares, TooFew }
+import ./sets { FloorLength, Layers, Recipe, TooFew }
 
 // Makes puzzles that show a pile of crates from the front, side and top, and ask for the fewest
 // and most crates that it could have. Saves them in FOLDER, as A4 pages in SVG.
 data Options {
   folder: cli.File,
-  count: Count = 4,    // how many puzzles, at four to a page
-  width: Squares = 4,  // the floor's squares from left to right
-  depth: Squares = 3,  // the floor's squares from front to back
-  height: Layers = 4,  // the crates in the tallest column
-  seed: u64?,          // make the same set again (without this, each run makes a new one)
-  working: Bool,       // add a page after each key that shows how to reach its answers
-  level: Grade?,       // how hard the puzzles are, where mixed is easy, medium, medium, hard
+  count: Count = 4,        // how many puzzles, at four to a page
+  width: FloorLength = 4,  // the floor's squares from left to right
+  depth: FloorLength = 3,  // the floor's squares from front to back
+  height: Layers = 4,      // the crates in the tallest column
+  seed: u64?,              // make the same set again (without this, each run makes a new one)
+  working: Bool,           // add a page after each key that shows how to reach its answers
+  level: Grade?,           // how hard the puzzles are, where mixed is easy, medium, medium, hard
   // draw each puzzle's two piles from one corner, using only puzzles where one is best for both
   same_corner: Bool,
 }

@@ -348,14 +348,14 @@ test "a 4 by 4 floor has hard puzzles 2 high, though they're rare" with scenario
 }
 
 test "the key says so where two counts stand over the same picture" with scenarios {
-  (options, stem, twin) = each(
+  (options, stem, puzzle_number) = each(
     ("--seed 11 --same-corner", "4x3x4-same-corner-seed11", 3),
     ("--seed 113", "4x3x4-seed113", 1),
   )
   with_tool(() => {
     expect run_command("out {options}") == listed(stem, "sheet-1 key-1")
     for at, band in bands(saved("out/{stem}-key-1.svg")) {
-      expect band.count(">Added crates hidden: compare the plans<") == Int(at + 1 == twin)
+      expect band.count(">Added crates hidden: compare the plans<") == Int(at + 1 == puzzle_number)
     }
   })
 }

@@ -1,18 +1,18 @@
 // A solved puzzle: its three views, its two extreme piles, and the corners that they're drawn from.
-import ./corners { Corner, best_corner, best_shared_corner, hides_added_crates, is_best_corner }
+import ./corners { Corner, best_corner, best_same_corner, hides_added_crates, is_best_corner }
 import ./fewest { smallest_pile }
 import ./levels { Level, level_of }
 import ./most { largest_pile }
 import ./piles { Pile, Views, casts, crates_in }
 import ./shares { Partners, covered_squares, crates_above, has_shared_columns, is_best_sharing }
-import ./sight { is_growth_hidden }
+import ./sight { are_added_crates_hidden }
 
 pub type Puzzle {
   pub readonly views: Views,
   pub readonly fewest: Pile,
   pub readonly most: Pile,
-  pub readonly partners: Partners,             // the lines that share a peak in `fewest`
-  pub readonly shared_corner: Corner? = none,  // where both piles are seen from, if that was asked
+  pub readonly partners: Partners,           // the lines that share a peak in `fewest`
+  pub readonly same_corner: Corner? = none,  // where both piles are seen from, if that was asked
 }
   claim casts(@fewest, @views) and casts(@most, @views)
   // A student can't build a pile that fits the views and is outside the key's range.
@@ -23,8 +23,8 @@ pub type Puzzle {
   claim is_best_sharing(@views, @partners)
     and has_shared_columns(@views, @partners, @fewest.heights)
   claim crates_in(@fewest) == covered_squares(@views) + crates_above(@views, @partners, 2)
-  // Sharing a corner never hides more of either pile than its own best corner would.
-  claim if @shared_corner is some(corner) {
+  // Using the same corner never hides more of either pile than its own best corner would.
+  claim if @same_corner is some(corner) {
     is_best_corner(@fewest, corner) and is_best_corner(@most, corner)
   }
 
@@ -46,22 +46,23 @@ pub fn Puzzle.level(self) -> Level { level_of(@views, @partners) }
 // Returns the puzzle with one corner for both piles. It's none if no corner is best for both, since
 // any would then hide more of one pile than it has to.
 pub fn Puzzle.with_same_corner(take self) -> Puzzle? {
-  corner = try best_shared_corner(@fewest, @most)
-  Puzzle { ..self, shared_corner: corner }
+  corner = try best_same_corner(@fewest, @most)
+  Puzzle { ..self, same_corner: corner }
 }
 
 // Returns the corners that the key draws `fewest` and `most` from.
 pub fn Puzzle.corners(self) -> (Corner, Corner) {
   claim is_best_corner(@fewest, result.0) and is_best_corner(@most, result.1)
-  claim if @shared_corner is not none { result.0 == result.1 }
+  claim if @same_corner is not none { result.0 == result.1 }
 
-  if @shared_corner is some(corner) { return (corner, corner) }
+  if @same_corner is some(corner) { return (corner, corner) }
   (best_corner(@fewest), best_corner(@most))
 }
 
 // Whether the key draws both piles from one corner, and none of the crates that `most` adds shows.
-pub fn Puzzle.has_twin_drawings(self) -> Bool {
-  claim result == (@corners().0 == @corners().1 and is_growth_hidden(@fewest, @most, @corners().1))
+pub fn Puzzle.hides_added_crates(self) -> Bool {
+  claim result
+    == (@corners().0 == @corners().1 and are_added_crates_hidden(@fewest, @most, @corners().1))
 
   (fewest_corner, most_corner) = @corners()
   fewest_corner == most_corner and hides_added_crates(@fewest, @most, most_corner)

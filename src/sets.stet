@@ -6,13 +6,13 @@ import ./puzzles { Puzzle }
 import ./random_piles { random_pile }
 
 // If the floor or the pile were just 1 in any direction, only one pile would fit the views.
-pub type Squares = Int where 2 <= it <= max_span
+pub type FloorLength = Int where 2 <= it <= max_span
 pub type Layers = Int where 2 <= it <= max_height
 
 // Everything that decides a set's puzzles.
 pub data Recipe {
-  width: Squares,
-  depth: Squares,
+  width: FloorLength,
+  depth: FloorLength,
   height: Layers,
   seed: u64,
   grade: Grade? = none,  // without one, the puzzles may have any level
@@ -87,7 +87,7 @@ pub fn make_set(recipe: Recipe, count: Int) -> List<Puzzle> {
   }
 
   claim if succeeds {
-    every puzzle in result { (puzzle.shared_corner is not none) == recipe.same_corner }
+    every puzzle in result { (puzzle.same_corner is not none) == recipe.same_corner }
   }
 
   var rng = random.new(recipe.seed), set = List<Puzzle>(), seen = Set<Views>()

@@ -47,7 +47,7 @@ fn expect_as_promised(puzzle: Puzzle, recipe: Recipe) {
   expect spread > 0
   expect spread + 1 >= recipe.width or spread + 1 >= recipe.depth
 
-  expect (puzzle.shared_corner is not none) == recipe.same_corner
+  expect (puzzle.same_corner is not none) == recipe.same_corner
 }
 
 test "a puzzle is one pile of the size asked for, with answers well apart" (recipe: Recipe) {
@@ -202,22 +202,22 @@ test "when a level runs out, only that level's puzzles are counted" {
 
 const same_corner_seven = Recipe { ..usual, seed: 7, same_corner: true }
 
-test "seed 7 has the same four puzzles with a shared corner" {
+test "seed 7 has the same four puzzles in a same-corner set" {
   set = make_set(same_corner_seven, 4)
   expect views_of(set) == views_of(make_set(Recipe { ..usual, seed: 7 }, 4))
-  expect set.filter_map(puzzle => puzzle.shared_corner?.label)
+  expect set.filter_map(puzzle => puzzle.same_corner?.label)
     == ["front right", "front left", "front left", "front right"]
 }
 
 test "a same-corner set passes over just the puzzles that have no corner best for both piles" {
   var expected = List<(Views, Corner?)>()
   for puzzle in make_set(Recipe { ..usual, seed: 7 }, 400) {
-    shared = best_by_rays(puzzle.fewest).filter(corner => best_by_rays(puzzle.most).has(corner))
-    if shared.first() is some(corner) { expected.push((puzzle.views, some(corner))) }
+    both = best_by_rays(puzzle.fewest).filter(corner => best_by_rays(puzzle.most).has(corner))
+    if both.first() is some(corner) { expected.push((puzzle.views, some(corner))) }
   }
 
   expect expected.size == 276
-  expect make_set(same_corner_seven, 276).map(puzzle => (puzzle.views, puzzle.shared_corner))
+  expect make_set(same_corner_seven, 276).map(puzzle => (puzzle.views, puzzle.same_corner))
     == expected
 }
 
@@ -227,16 +227,16 @@ test "a longer same-corner set begins with the same puzzles and corners" (grade:
   for count in 1..=12 { expect make_set(recipe, count) == longest[..count] }
 }
 
-// Here the set runs out with puzzles still to be found, none of which has a shared corner.
+// Here the set runs out with puzzles still to be found, none of which has a corner best for both.
 test "a same-corner set runs out when only other puzzles are left" {
   small = Recipe { width: 3, depth: 3, height: 2, seed: 1 }
-  sharing = make_set(small, 496).count(puzzle => {
+  usable = make_set(small, 496).count(puzzle => {
     best_by_rays(puzzle.fewest).any(corner => best_by_rays(puzzle.most).has(corner))
   })
 
-  expect sharing < 496
+  expect usable < 496
   expect make_set(Recipe { ..small, same_corner: true }, 496) fails TooFew {
-    found: sharing,
+    found: usable,
     level: none,
   }
 }

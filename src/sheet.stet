@@ -25,8 +25,8 @@ pub fn page(puzzles: [Views], first_number: Int, footer: Str) -> Text {
   svg.page(heading, first_number, puzzles.map(views => band(views)))
 }
 
-// A view as it's printed, as `[row][file]` with the bottom row first.
-type Squares = List<List<Bool>>
+// Which of a view's squares are filled, as `[row][file]` with the bottom row first.
+type PrintedView = List<List<Bool>>
 
 fn band(views: Views) -> Html {
   tallest = views.front.max() else panic("a floor has a file")
@@ -49,14 +49,14 @@ fn band(views: Views) -> Html {
   ])
 }
 
-fn silhouette(outline: [Height], tallest: Height) -> Squares {
+fn silhouette(outline: [Height], tallest: Height) -> PrintedView {
   List.filled_by(tallest, level => outline.map(height => height > level))
 }
 
 // `bearings` go below the view, to say which way it faces.
 fn view(
   title: Str,
-  squares: Squares,
+  squares: PrintedView,
   center: F64,
   unit: F64,
   bearings: [(svg.Anchor, Str)],
@@ -86,7 +86,7 @@ fn view(
 }
 
 // Rules the shape into squares that can be counted, and draws a heavy line around it.
-fn shape(squares: Squares, origin: Point, unit: F64) -> Html {
+fn shape(squares: PrintedView, origin: Point, unit: F64) -> Html {
   var blanks = List<Html>(), crates = List<Html>(), border = List<Html>()
   for row, line in squares {
     for file, is_filled in line {

@@ -62,7 +62,7 @@ pub spec fn meets_crate(
 }
 
 // Whether no part of the crates that `larger` adds to `smaller` can be seen.
-pub spec fn is_growth_hidden(smaller: Pile, larger: Pile, corner: Corner) -> Bool {
+pub spec fn are_added_crates_hidden(smaller: Pile, larger: Pile, corner: Corner) -> Bool {
   every row in 0..larger.floor.depth {
     every file in 0..larger.floor.width {
       is_hidden_above(larger, corner, row, file, height_at(smaller, row, file))

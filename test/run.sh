@@ -17,7 +17,7 @@ sort listed | diff - saved
 test "$(grep -c working saved)" = 50
 
 # Each puzzle's two captions are next to each other, and name one corner.
-"$PROGRAM" shared --width 9 --depth 9 --height 9 --count 200 --seed 3 --level mixed --working \
+"$PROGRAM" same --width 9 --depth 9 --height 9 --count 200 --seed 3 --level mixed --working \
   --same-corner > listed
-cat shared/*-key-* | grep -Eo '>from the (front|back) (left|right)' | paste - - > corners
+cat same/*-key-* | grep -Eo '>from the (front|back) (left|right)' | paste - - > corners
 test "$(awk -F '\t' '$1 == $2' corners | wc -l)" -eq 200

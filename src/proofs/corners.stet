@@ -280,27 +280,28 @@ proof fn one_more_turn(
 }
 
 // The column is no taller than it was, or its top is hidden.
-spec fn hides_new_top(smaller: Pile, larger: Pile, corner: Corner, row: Int, file: Int) -> Bool {
+spec fn hides_added_top(smaller: Pile, larger: Pile, corner: Corner, row: Int, file: Int) -> Bool {
   height_at(larger, row, file) <= height_at(smaller, row, file)
     or showing(larger, corner, row, file) == :hidden
 }
 
-spec fn hides_new_tops(smaller: Pile, larger: Pile, corner: Corner) -> Bool {
+spec fn hides_added_tops(smaller: Pile, larger: Pile, corner: Corner) -> Bool {
   every row in 0..larger.floor.depth {
-    every file in 0..larger.floor.width { hides_new_top(smaller, larger, corner, row, file) }
+    every file in 0..larger.floor.width { hides_added_top(smaller, larger, corner, row, file) }
   }
 }
 
-proof fn grown_tops_decide(smaller: Pile, larger: Pile, corner: Corner, before: Pile, after: Pile) {
+proof fn added_tops_decide(smaller: Pile, larger: Pile, corner: Corner, before: Pile, after: Pile) {
   require smaller.floor == larger.floor
   require is_turned(smaller, corner, corner.turns, before, :front_right)
   require is_turned(larger, corner, corner.turns, after, :front_right)
-  claim is_growth_hidden(smaller, larger, corner) == hides_new_tops(before, after, :front_right)
+  claim are_added_crates_hidden(smaller, larger, corner)
+    == hides_added_tops(before, after, :front_right)
 
   floor = larger.floor
   prove every row in 0..floor.depth {
     every file in 0..floor.width {
-      is_hidden_above(larger, corner, row, file, height_at(smaller, row, file)) == hides_new_top(
+      is_hidden_above(larger, corner, row, file, height_at(smaller, row, file)) == hides_added_top(
         before,
         after,
         :front_right,
@@ -316,8 +317,8 @@ proof fn grown_tops_decide(smaller: Pile, larger: Pile, corner: Corner, before: 
   back = (4 - corner.turns) % 4
   prove every row in 0..after.floor.depth {
     every file in 0..after.floor.width {
-      if is_growth_hidden(smaller, larger, corner) {
-        hides_new_top(before, after, :front_right, row, file)
+      if are_added_crates_hidden(smaller, larger, corner) {
+        hides_added_top(before, after, :front_right, row, file)
       }
     }
   } by {
