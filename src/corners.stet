@@ -19,21 +19,6 @@ pub table Corner | turns: Int | left_edge: Str | right_edge: Str | label: Str {
 // How many column tops don't show at all, and how many show by half.
 pub data Obstruction { hidden: Int, half_hidden: Int }
 
-pub fn best_corner(pile: Pile) -> Corner {
-  spec fewest_hidden = tops(pile, result, :hidden)
-  claim every corner: Corner { fewest_hidden <= tops(pile, corner, :hidden) }
-  claim every corner: Corner {
-    if tops(pile, corner, :hidden) == fewest_hidden {
-      tops(pile, result, :in_part) <= tops(pile, corner, :in_part)
-    }
-  }
-
-  Corner.all.min_by(corner => {
-    found = obstruction(pile, corner)
-    (found.hidden, found.half_hidden)
-  }) else panic("a floor has corners")
-}
-
 // No corner hides fewer tops, and none that hides as many hides fewer in part.
 pub spec fn is_best_corner(pile: Pile, corner: Corner) -> Bool {
   every rival: Corner {
@@ -41,6 +26,15 @@ pub spec fn is_best_corner(pile: Pile, corner: Corner) -> Bool {
       or (tops(pile, corner, :hidden) == tops(pile, rival, :hidden)
         and tops(pile, corner, :in_part) <= tops(pile, rival, :in_part))
   }
+}
+
+pub fn best_corner(pile: Pile) -> Corner {
+  claim is_best_corner(pile, result)
+
+  Corner.all.min_by(corner => {
+    found = obstruction(pile, corner)
+    (found.hidden, found.half_hidden)
+  }) else panic("a floor has corners")
 }
 
 // Returns the first corner that's best for both piles, if any is.
