@@ -114,6 +114,14 @@ fn next_puzzle(
   may_give_up: Bool,
   edit rng: random.Rng,
 ) -> Puzzle? {
+  claim result is not none or may_give_up
+  claim if result is some(puzzle) {
+    is_as_asked(puzzle, recipe)
+      and not seen.has(puzzle.views)
+      and (puzzle.same_corner is not none) == recipe.same_corner
+      and if level is some(due) { is_of_level(puzzle.views, puzzle.partners, due) }
+  }
+
   floor = Floor { width: recipe.width, depth: recipe.depth }
   var misses = 0
   while misses < max_misses or not may_give_up {
