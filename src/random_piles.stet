@@ -68,12 +68,21 @@ fn random_footprint(floor: Floor, edit rng: random.Rng) -> List<Square> {
     patch.push(added)
     rows.add(added.row)
     files.add(added.file)
-    for (back, right) in [(-1, 0), (1, 0), (0, -1), (0, 1)] {
-      next = Square { row: added.row + back, file: added.file + right }
+    for next in neighbors(added) {
       is_on_floor = 0 <= next.row < floor.depth and 0 <= next.file < floor.width
       if is_on_floor and not patch.has(next) { fringe.push_unique(next) }
     }
   }
 
   patch
+}
+
+// Returns the four squares that touch this one's edges, whether or not they're on the floor.
+fn neighbors(square: Square) -> [Square; 4] {
+  [
+    Square { ..square, row: square.row - 1 },
+    Square { ..square, row: square.row + 1 },
+    Square { ..square, file: square.file - 1 },
+    Square { ..square, file: square.file + 1 },
+  ]
 }
