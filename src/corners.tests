@@ -1,5 +1,5 @@
 import ./piles { Height }
-import ./rays { best_by_rays, obstruction_by_rays, shows_added_crate }
+import ./rays { obstruction_by_rays, same_corner_by_rays, shows_added_crate }
 import ./samples { each_pile, pile, scattered_pile }
 
 test "hidden tops are those that no ray reaches" (floor: Floor, tallest: Height, seed: u32) {
@@ -53,8 +53,7 @@ test "the same corner is the first that rays find best for both piles" (
   seeds: (u32, u32),
 ) {
   (one, other) = (scattered_pile(floor, tallest, seeds.0), scattered_pile(floor, tallest, seeds.1))
-  expect best_same_corner(one, other)
-    == best_by_rays(one).first_where(corner => best_by_rays(other).has(corner))
+  expect best_same_corner(one, other) == same_corner_by_rays(one, other)
 }
 
 test "turning doesn't mirror a pile" {

@@ -1,5 +1,5 @@
 import ./corners { best_corner }
-import ./rays { best_by_rays, clear_rays, shows_added_crate }
+import ./rays { obstruction_by_rays, same_corner_by_rays, shows_added_crate }
 import ./reading {
   all_words, attribute, bands, digit_center, digit_in, frame, groups, number, read_plan, vertices,
   words,
@@ -75,17 +75,6 @@ fn printed_answers(recipe: Recipe) -> List<Printed> {
   })
 }
 
-fn hidden_by_rays(subject: Pile, corner: Corner) -> Int {
-  var hidden = 0
-  for row, heights in subject.heights {
-    for file, height in heights {
-      if height > 0 and clear_rays(subject, corner, row, file) == 0 { hidden += 1 }
-    }
-  }
-
-  hidden
-}
-
 test "the arrow, the caption and the drawing all have the best corner" (recipe: Recipe) {
   for printed in printed_answers(recipe) {
     plan = frame(printed.plan)
@@ -98,8 +87,8 @@ test "the arrow, the caption and the drawing all have the best corner" (recipe: 
 
     planned = pile(read_plan(printed.plan))
     corner = Corner.from_name("{end}_{side}") else panic("the arrow is at a corner")
-    hidden = hidden_by_rays(planned, corner)
-    expect Corner.all.all(other => hidden <= hidden_by_rays(planned, other))
+    hidden = obstruction_by_rays(planned, corner).hidden
+    expect Corner.all.all(other => hidden <= obstruction_by_rays(planned, other).hidden)
     expect words(printed.caption)[1]
       == "from the {end} {side}" + match hidden {
         0 => ""
@@ -113,9 +102,8 @@ test "in a same-corner set, both answers have the first corner that's best for b
   recipe: Recipe,
 ) {
   for pair in printed_answers(Recipe { ..recipe, same_corner: true }).chunks(2) {
-    best = pair.map(printed => best_by_rays(pile(read_plan(printed.plan))))
-    corner =
-      best[0].first_where(first => best[1].has(first)) else panic("no corner is best for both")
+    planned = pair.map(printed => pile(read_plan(printed.plan)))
+    corner = same_corner_by_rays(planned[0], planned[1]) else panic("no corner is best for both")
     for printed in pair {
       expect words(printed.caption)[1].cut(',').0 == "from the {corner.label}"
       expect words(printed.floor) == [corner.left_edge, corner.right_edge]

@@ -4,7 +4,7 @@ import ./piles { Pile }
 
 // Returns the corners that hide the fewest tops, and of those the fewest in part. They're in the
 // order that breaks ties.
-pub fn best_by_rays(subject: Pile) -> List<Corner> {
+fn best_by_rays(subject: Pile) -> List<Corner> {
   corners: List<Corner> = [:front_right, :front_left, :back_right, :back_left]
   costs = corners.map(corner => {
     found = obstruction_by_rays(subject, corner)
@@ -12,6 +12,12 @@ pub fn best_by_rays(subject: Pile) -> List<Corner> {
   })
 
   costs.filter(((_, cost)) => costs.all(((_, other)) => cost <= other)).map(((corner, _)) => corner)
+}
+
+// Returns the first corner that's best for both piles, if any is.
+pub fn same_corner_by_rays(one: Pile, other: Pile) -> Corner? {
+  best_for_other = best_by_rays(other)
+  best_by_rays(one).first_where(corner => best_for_other.has(corner))
 }
 
 pub fn obstruction_by_rays(subject: Pile, corner: Corner) -> Obstruction {

@@ -1,7 +1,7 @@
 import ./corners { Corner }
 import ./model { level_name }
 import ./piles { Height }
-import ./rays { best_by_rays }
+import ./rays { same_corner_by_rays }
 import ./samples { each_pile, pile, ungraded_set }
 
 const usual = Recipe { width: 4, depth: 3, height: 4, seed: 1 }
@@ -212,8 +212,8 @@ test "seed 7 has the same four puzzles in a same-corner set" {
 test "a same-corner set passes over just the puzzles that have no corner best for both piles" {
   var expected = List<(Views, Corner?)>()
   for puzzle in make_set(Recipe { ..usual, seed: 7 }, 400) {
-    both = best_by_rays(puzzle.fewest).filter(corner => best_by_rays(puzzle.most).has(corner))
-    if both.first() is some(corner) { expected.push((puzzle.views, some(corner))) }
+    corner = same_corner_by_rays(puzzle.fewest, puzzle.most)
+    if corner is not none { expected.push((puzzle.views, corner)) }
   }
 
   expect expected.size == 276
@@ -230,9 +230,8 @@ test "a longer same-corner set begins with the same puzzles and corners" (grade:
 // Here the set runs out with puzzles still to be found, none of which has a corner best for both.
 test "a same-corner set runs out when only other puzzles are left" {
   small = Recipe { width: 3, depth: 3, height: 2, seed: 1 }
-  usable = make_set(small, 496).count(puzzle => {
-    best_by_rays(puzzle.fewest).any(corner => best_by_rays(puzzle.most).has(corner))
-  })
+  usable = make_set(small, 496)
+    .count(puzzle => { same_corner_by_rays(puzzle.fewest, puzzle.most) is not none })
 
   expect usable < 496
   expect make_set(Recipe { ..small, same_corner: true }, 496) fails TooFew {
