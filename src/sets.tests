@@ -8,6 +8,17 @@ const usual = Recipe { width: 4, depth: 3, height: 4, seed: 1 }
 
 fn views_of(set: [Puzzle]) -> List<Views> { set.map(puzzle => puzzle.views) }
 
+// Returns how many squares the top view covers.
+fn cover_of(views: Views) -> Int { views.top.sum(row => row.count(is_covered => is_covered)) }
+
+fn levels_of(set: [Puzzle]) -> List<Text> { set.map(puzzle => "{level_name(puzzle.views)}") }
+
+// The levels that a grade asks of a set's first twelve puzzles.
+fn twelve_levels(grade: Grade) -> List<Text> {
+  page = if grade is :mixed { "easy medium medium hard " } else { "{grade.name} ".repeat(4) }
+  page.repeat(3).words().map(word => "{word}")
+}
+
 // Whether every covered square can be reached from any other, by steps across their edges.
 fn is_one_patch(top: [List<Bool>]) -> Bool {
   var left = List<(Int, Int)>()
@@ -39,7 +50,7 @@ fn expect_as_promised(puzzle: Puzzle, recipe: Recipe) {
   expect not views.front.has(0) and not views.side.has(0)
   expect is_one_patch(views.top)
 
-  covered = views.top.sum(row => row.count(is_covered => is_covered))
+  covered = cover_of(views)
   expect covered * 5 >= recipe.width * recipe.depth * 3
   if recipe.width * recipe.depth >= 8 { expect covered < recipe.width * recipe.depth }
 
@@ -49,6 +60,8 @@ fn expect_as_promised(puzzle: Puzzle, recipe: Recipe) {
 
   expect (puzzle.same_corner is not none) == recipe.same_corner
 }
+
+// ## Which puzzles a set may have
 
 test "a puzzle is one pile of the size asked for, with answers well apart" (recipe: Recipe) {
   for puzzle in ungraded_set(recipe, 4) { expect_as_promised(puzzle, recipe) }
@@ -66,7 +79,7 @@ test "every size has a page of such puzzles" {
 test "a long set reaches the least cover and the least spread, and goes no lower" {
   (width, depth, least_cover, least_spread) = each((4, 4, 10, 3), (5, 3, 9, 2), (3, 7, 13, 2))
   set = make_set(Recipe { width, depth, height: 2, seed: 1 }, 300)
-  covers = set.map(puzzle => puzzle.views.top.sum(row => row.count(is_covered => is_covered)))
+  covers = set.map(puzzle => cover_of(puzzle.views))
   expect covers.min() == least_cover
   expect set.map(puzzle => puzzle.most.crate_count() - puzzle.fewest.crate_count()).min()
     == least_spread
@@ -82,7 +95,7 @@ fn allowed_views(floor: Floor, height: Height) -> Set<Views> {
 
   var allowed = Set<Views>()
   for views, crates in counts {
-    covered = views.top.sum(row => row.count(is_covered => is_covered))
+    covered = cover_of(views)
     spread = crates.sorted()[crates.size - 1] - crates.sorted()[0]
     if views.front.has(height)
         and not views.front.has(0)
@@ -113,24 +126,26 @@ test "a set has no repeats" {
   expect Set.of(views_of(set)).size == 100
 }
 
-test "a seed always gives the same puzzles, however many are asked for" {
-  expect views_of(make_set(usual, 3)) == views_of(make_set(usual, 9))[..3]
+// ## Seeds
+
+// A tutor may have only the seed at the foot of an old sheet.
+test "a seed gives the puzzle that it always has" {
+  expect make_set(Recipe { ..usual, seed: 7 }, 1)[0].views == pile("0030/3333/4434").views()
+}
+
+test "another seed gives other puzzles" {
   expect views_of(make_set(usual, 3)) != views_of(make_set(Recipe { ..usual, seed: 2 }, 3))
 }
 
-// They are the solid block, and the four blocks that lack a corner.
-test "the smallest size has only five puzzles" {
-  smallest = Recipe { width: 2, depth: 2, height: 2, seed: 1, same_corner: each(false, true) }
-  expect make_set(smallest, 5).size == 5
-  expect make_set(smallest, 6) fails TooFew { found: 5, level: none }
-}
-
-test "it only gives up after 20,000 misses in a row, and not in all" {
-  expect make_set(Recipe { width: 3, depth: 3, height: 2, seed: 1 }, 496).size == 496
+test "a longer set begins with the same puzzles and corners" {
+  grade: Grade? = each(none, :easy, :medium, :hard, :mixed)
+  recipe = Recipe { ..usual, seed: each(1, 7), grade, same_corner: each(false, true) }
+  longest = make_set(recipe, 12)
+  for count in 1..=12 { expect make_set(recipe, count) == longest[..count] }
 }
 
 // Seed 13 misses 20,000 times before its first puzzle.
-test "a set of rare puzzles begins the same way, however many are asked for" {
+test "so does a set of rare puzzles, which keeps every other rule too" {
   set_time_limit(120s)
   low = Recipe { width: 4, depth: 4, height: 2, seed: 13, grade: :hard }
   set = make_set(low, 12)
@@ -139,18 +154,7 @@ test "a set of rare puzzles begins the same way, however many are asked for" {
   expect make_set(low, 2) == set[..2]
 }
 
-// A tutor may have only the seed at the foot of an old sheet.
-test "a seed gives the puzzle that it always has" {
-  expect make_set(Recipe { ..usual, seed: 7 }, 1)[0].views == pile("0030/3333/4434").views()
-}
-
-fn levels_of(set: [Puzzle]) -> List<Text> { set.map(puzzle => "{level_name(puzzle.views)}") }
-
-// The levels that the ticket asks of a set's first twelve puzzles.
-fn twelve_levels(grade: Grade) -> List<Text> {
-  page = if grade is :mixed { "easy medium medium hard " } else { "{grade.name} ".repeat(4) }
-  page.repeat(3).words().map(word => "{word}")
-}
+// ## Levels
 
 test "a graded set has its levels, and keeps every other rule" (recipe: Recipe, grade: Grade) {
   // Smaller sizes may not have the level at all.
@@ -177,28 +181,7 @@ test "the rarest levels have twelve puzzles" {
   expect Set.of(views_of(set)).size == 12
 }
 
-test "a longer graded set begins with the same puzzles" {
-  (recipe, count) = (Recipe { ..usual, grade: each(Grade.all) }, each(1..9))
-  expect views_of(make_set(recipe, count)) == views_of(make_set(recipe, 9))[..count]
-}
-
-test "when a level runs out, only that level's puzzles are counted" {
-  smallest = Recipe { width: 2, depth: 2, height: 2, seed: 1, same_corner: each(false, true) }
-  expect make_set(Recipe { ..smallest, grade: :easy }, 2) fails TooFew {
-    found: 1,
-    level: some(:easy),
-  }
-
-  expect make_set(Recipe { ..smallest, grade: :medium }, 5) fails TooFew {
-    found: 4,
-    level: some(:medium),
-  }
-
-  expect make_set(Recipe { ..smallest, grade: :mixed }, 4) fails TooFew {
-    found: 0,
-    level: some(:hard),
-  }
-}
+// ## The same corner for both piles
 
 const same_corner_seven = Recipe { ..usual, seed: 7, same_corner: true }
 
@@ -221,10 +204,31 @@ test "a same-corner set passes over just the puzzles that have no corner best fo
     == expected
 }
 
-test "a longer same-corner set begins with the same puzzles and corners" (grade: Grade?) {
-  recipe = Recipe { ..same_corner_seven, grade }
-  longest = make_set(recipe, 12)
-  for count in 1..=12 { expect make_set(recipe, count) == longest[..count] }
+// ## Running out
+
+// They are the solid block, and the four blocks that lack a corner.
+test "the smallest size has only five puzzles" {
+  smallest = Recipe { width: 2, depth: 2, height: 2, seed: 1, same_corner: each(false, true) }
+  expect make_set(smallest, 5).size == 5
+  expect make_set(smallest, 6) fails TooFew { found: 5, level: none }
+}
+
+test "when a level runs out, only that level's puzzles are counted" {
+  smallest = Recipe { width: 2, depth: 2, height: 2, seed: 1, same_corner: each(false, true) }
+  expect make_set(Recipe { ..smallest, grade: :easy }, 2) fails TooFew {
+    found: 1,
+    level: some(:easy),
+  }
+
+  expect make_set(Recipe { ..smallest, grade: :medium }, 5) fails TooFew {
+    found: 4,
+    level: some(:medium),
+  }
+
+  expect make_set(Recipe { ..smallest, grade: :mixed }, 4) fails TooFew {
+    found: 0,
+    level: some(:hard),
+  }
 }
 
 // Here the set runs out with puzzles still to be found, none of which has a corner best for both.
@@ -238,4 +242,8 @@ test "a same-corner set runs out when only other puzzles are left" {
     found: usable,
     level: none,
   }
+}
+
+test "it only gives up after 20,000 misses in a row, and not in all" {
+  expect make_set(Recipe { width: 3, depth: 3, height: 2, seed: 1 }, 496).size == 496
 }
