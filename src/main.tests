@@ -1,11 +1,19 @@
 // These tests run the real main on a simulated machine.
 import server/scenarios {
-  CommandResult, check_concurrent, read_file, run_command, start_command, write_file,
+  CommandResult, check_concurrent, main_host, read_file, run_command, start_command, write_file,
 }
 import ./key
+import ./puzzles { Puzzle }
 import ./reading { bands, groups, words }
+import ./sets { make_set }
 import ./sheet
 import ./working
+
+const smallest_size = "--width 2 --depth 2 --height 2 --seed 1"
+const seed_seven = Recipe { width: 4, depth: 3, height: 4, seed: 7 }
+
+const two_pages = "sheet-1 key-1 sheet-2 key-2"
+const three_with_working = "sheet-1 key-1 working-1 sheet-2 key-2 working-2 sheet-3 key-3 working-3"
 
 fn with_tool(scene: fn()) {
   scenarios.run(main, autostart: false, files: [("notes.txt", "mine")], scene)
@@ -13,14 +21,46 @@ fn with_tool(scene: fn()) {
 
 fn saved(path: Str) -> Text { read_file(path) else panic("{path} wasn't saved") }
 
+// Returns the path of every page on the disk, whichever folder it's in.
+fn saved_pages() -> List<Text> {
+  var paths = List<Text>()
+  main_host().edit_disk(disk => { paths = disk.files.keys() })
+  paths.filter(path => path.ends_with(".svg"))
+}
+
+// The list of these pages, as in "sheet-1 key-1".
+fn listed(stem: Str, pages: Str) -> CommandResult {
+  CommandResult { stdout: pages.words().map(page => "{stem}-{page}.svg\n").join("") }
+}
+
+// Runs the command, and expects it to list these pages. Each has to be drawn from its own four
+// puzzles of the set, with `origin` and its number at its foot.
+fn expect_pages(options: Str, set: [Puzzle], stem: Str, origin: Str, pages: Str) {
+  with_tool(() => {
+    expect run_command("out {options}") == listed(stem, pages)
+    for page in pages.words() {
+      (kind, digits) = page.cut('-')
+      number = digits?.to_int() else panic("{page} has no number")
+      skipped = (number - 1) * 4
+      on_page = set[skipped..].first_items(4)
+      footer = "{origin} · page {number}"
+      expect saved("out/{stem}-{page}.svg") == match kind {
+        // The sheet is drawn from just the views and the footer, so it has no puzzle's level.
+        "sheet" => sheet.page(on_page.map(puzzle => puzzle.views), skipped + 1, footer)
+        "key" => key.page(on_page, skipped + 1, footer)
+        "working" => working.page(on_page, skipped + 1, footer)
+        else => panic("{kind} isn't a kind of page")
+      }
+    }
+  })
+}
+
+// ## Pages and seeds
+
 test "it saves four puzzles to a page, and lists the pages" with scenarios {
   with_tool(() => {
-    expect run_command("out --seed 7 --count 5") == CommandResult {
-      stdout: ["sheet-1", "key-1", "sheet-2", "key-2"]
-        .map(page => "4x3x4-seed7-{page}.svg\n")
-        .join(""),
-    }
-
+    expect run_command("out --seed 7 --count 5") == listed("4x3x4-seed7", two_pages)
+    expect saved_pages().size == 4
     expect groups(saved("out/4x3x4-seed7-sheet-1.svg"), "view").size == 4 * 3
     expect groups(saved("out/4x3x4-seed7-sheet-2.svg"), "view").size == 3
     expect saved("out/4x3x4-seed7-sheet-2.svg").contains(">Size 4x3x4 · seed 7 · page 2<")
@@ -28,14 +68,19 @@ test "it saves four puzzles to a page, and lists the pages" with scenarios {
 }
 
 test "each page of the key answers the same page of the sheet" with scenarios {
-  set = sets.make_set(Recipe { width: 4, depth: 3, height: 4, seed: 7 }, 6)
+  set = make_set(seed_seven, 6)
+  expect_pages("--seed 7 --count 6", set, "4x3x4-seed7", "Size 4x3x4 · seed 7", two_pages)
+}
+
+test "the key says so where two counts stand over the same picture" with scenarios {
+  (options, stem, puzzle_number) = each(
+    ("--seed 11 --same-corner", "4x3x4-same-corner-seed11", 3),
+    ("--seed 113", "4x3x4-seed113", 1),
+  )
   with_tool(() => {
-    _ = run_command("out --seed 7 --count 6")
-    for (number, from, to) in [(1, 0, 4), (2, 4, 6)] {
-      footer = "Size 4x3x4 · seed 7 · page {number}"
-      views = set[from..to].map(puzzle => puzzle.views)
-      expect saved("out/4x3x4-seed7-sheet-{number}.svg") == sheet.page(views, from + 1, footer)
-      expect saved("out/4x3x4-seed7-key-{number}.svg") == key.page(set[from..to], from + 1, footer)
+    expect run_command("out {options}") == listed(stem, "sheet-1 key-1")
+    for at, band in bands(saved("out/{stem}-key-1.svg")) {
+      expect band.count(">Added crates hidden: compare the plans<") == Int(at + 1 == puzzle_number)
     }
   })
 }
@@ -56,6 +101,8 @@ test "without a seed, each run makes a new set" with scenarios {
   })
 }
 
+// ## Options that are refused
+
 test "a number out of range is refused" with scenarios {
   option = each(
     "--count 0",
@@ -74,24 +121,25 @@ test "a number out of range is refused" with scenarios {
   })
 }
 
-test "nothing is saved if there aren't enough different puzzles" with scenarios {
+test "an unknown level is refused" with scenarios {
+  level = each("tricky", "Hard", "med", "1")
   with_tool(() => {
-    expect run_command("out --width 2 --depth 2 --height 2 --seed 1 --count 6") == CommandResult {
-      exit_code: 2,
-      stderr: "crates: found only 5 different puzzles of this size; ask for fewer, or a larger size\n",
-    }
-
-    expect read_file("out/2x2x2-seed1-sheet-1.svg") is none
+    refusal = run_command("out --seed 7 --level {level}")
+    expect refusal.exit_code == 2 and refusal.stdout == "" and refusal.stderr.contains("--level")
   })
 }
 
-test "a folder that can't be made is reported" with scenarios {
+test "--same-corner is in the help, and takes no value" with scenarios {
   with_tool(() => {
-    failure = run_command("notes.txt")
-    expect failure.exit_code == 1 and failure.stderr.starts_with("crates: \"notes.txt\": ")
-    expect saved("notes.txt") == "mine"
+    expect run_command("--help").stdout.contains("--same-corner  draw each puzzle's two piles")
+
+    refusal = run_command("out --seed 7 --same-corner=left")
+    expect refusal.exit_code == 2 and refusal.stdout == ""
+    expect refusal.stderr.contains("--same-corner")
   })
 }
+
+// ## Saving and listing
 
 test "a page of the same name is replaced, and other files are left alone" with scenarios {
   with_tool(() => {
@@ -116,6 +164,14 @@ test "a shorter run replaces the pages that it lists, and leaves the rest" with 
     expect run_command("out --seed 7 -n 1") == listed("4x3x4-seed7", "sheet-1 key-1")
     for name in names[..2] { expect bands(saved("out/{name}")).size == 1 }
     for name in names[2..] { expect saved("out/{name}") == saved("long/{name}") }
+  })
+}
+
+test "a folder that can't be made is reported" with scenarios {
+  with_tool(() => {
+    failure = run_command("notes.txt")
+    expect failure.exit_code == 1 and failure.stderr.starts_with("crates: \"notes.txt\": ")
+    expect saved("notes.txt") == "mine"
   })
 }
 
@@ -151,30 +207,18 @@ test "two runs can fill one folder at once" with scenarios {
   with_tool(() => check_concurrent("out --seed 1 -n 1", "out --seed {each(1, 2)} -n 1"))
 }
 
-// The list of these pages, as in "sheet-1 key-1".
-fn listed(stem: Str, pages: Str) -> CommandResult {
-  CommandResult { stdout: pages.words().map(page => "{stem}-{page}.svg\n").join("") }
-}
+// ## Levels
 
 test "the level asked for is in each page's name and at its foot" with scenarios {
   grade = each(Grade.all)
-  set = sets.make_set(Recipe { width: 4, depth: 3, height: 4, seed: 7, grade }, 5)
-  stem = "4x3x4-{grade.name}-seed7"
-  with_tool(() => {
-    expect run_command("out --seed 7 --level {grade.name} -n 5")
-      == listed(stem, "sheet-1 key-1 sheet-2 key-2")
-
-    // The sheet is drawn from just the views and the footer, so it has no single puzzle's level.
-    for (number, from, to) in [(1, 0, 4), (2, 4, 5)] {
-      footer = "Size 4x3x4 · level {grade.name} · seed 7 · page {number}"
-      views = set[from..to].map(puzzle => puzzle.views)
-      expect saved("out/{stem}-sheet-{number}.svg") == sheet.page(views, from + 1, footer)
-      expect saved("out/{stem}-key-{number}.svg") == key.page(set[from..to], from + 1, footer)
-    }
-  })
+  expect_pages(
+    "--seed 7 --level {grade.name} -n 5",
+    make_set(Recipe { ..seed_seven, grade }, 5),
+    "4x3x4-{grade.name}-seed7",
+    "Size 4x3x4 · level {grade.name} · seed 7",
+    two_pages,
+  )
 }
-
-const smallest_size = "--width 2 --depth 2 --height 2 --seed 1"
 
 test "the smallest size has four medium puzzles, and a mixed set of three" with scenarios {
   (level, count) = each(("medium", 4), ("mixed", 3))
@@ -184,49 +228,33 @@ test "the smallest size has four medium puzzles, and a mixed set of three" with 
   })
 }
 
-test "a level that runs out is named, and nothing is saved" with scenarios {
-  (level, count, message) = each(
-    ("mixed", 4, "no hard puzzles of this size; ask for another level or size"),
-    ("easy", 2, "only 1 easy puzzle of this size; ask for fewer, or another size"),
-    ("medium", 5, "only 4 different medium puzzles of this size; ask for fewer, or another size"),
+test "a 4 by 4 floor has hard puzzles 2 high, though they're rare" with scenarios {
+  set_time_limit(120s)
+  (options, stem, pages) = each(
+    ("--level hard --seed 13", "hard-seed13", "sheet-1 key-1"),
+    (
+      "--level hard --seed 4 -n 12 --same-corner",
+      "hard-same-corner-seed4",
+      "sheet-1 key-1 sheet-2 key-2 sheet-3 key-3",
+    ),
+    ("--level mixed --seed 13 -n 12 --working", "mixed-seed13", three_with_working),
   )
   with_tool(() => {
-    expect run_command("out {smallest_size} --level {level} -n {count}")
-      == CommandResult { exit_code: 2, stderr: "crates: found {message}\n" }
-    expect read_file("out/2x2x2-{level}-seed1-sheet-1.svg") is none
+    expect run_command("out --width 4 --depth 4 --height 2 {options}")
+      == listed("4x4x2-{stem}", pages)
   })
 }
 
-test "where a level has no puzzles, it doesn't advise asking for fewer" with scenarios {
-  (option, condition) = each(("", ""), (" --same-corner", " with --same-corner"))
-  with_tool(() => {
-    expect run_command("out --width 3 --depth 3 --height 2 --level hard --seed 1{option}")
-      == CommandResult {
-        exit_code: 2,
-        stderr: "crates: found no hard puzzles of this size{condition}; ask for another level or size\n",
-      }
-  })
-}
-
-test "any other level is refused" with scenarios {
-  level = each("tricky", "Hard", "med", "1")
-  with_tool(() => {
-    refusal = run_command("out --seed 7 --level {level}")
-    expect refusal.exit_code == 2 and refusal.stdout == "" and refusal.stderr.contains("--level")
-  })
-}
-
-const three_pages = "sheet-1 key-1 working-1 sheet-2 key-2 working-2 sheet-3 key-3 working-3"
+// ## The working
 
 test "the working comes after each key, and has the same puzzles" with scenarios {
-  set = sets.make_set(Recipe { width: 4, depth: 3, height: 4, seed: 7 }, 11)
-  with_tool(() => {
-    expect run_command("out --seed 7 --working -n 11") == listed("4x3x4-seed7", three_pages)
-    for (number, from, to) in [(1, 0, 4), (2, 4, 8), (3, 8, 11)] {
-      expect saved("out/4x3x4-seed7-working-{number}.svg")
-        == working.page(set[from..to], from + 1, "Size 4x3x4 · seed 7 · page {number}")
-    }
-  })
+  expect_pages(
+    "--seed 7 --working -n 11",
+    make_set(seed_seven, 11),
+    "4x3x4-seed7",
+    "Size 4x3x4 · seed 7",
+    three_with_working,
+  )
 }
 
 test "the working changes no other page" with scenarios {
@@ -241,7 +269,7 @@ test "the working changes no other page" with scenarios {
 test "a mixed set's working has each page's levels in order" with scenarios {
   with_tool(() => {
     expect run_command("out --width 9 --depth 9 --height 9 --seed 1 --level mixed --working -n 12")
-      == listed("9x9x9-mixed-seed1", three_pages)
+      == listed("9x9x9-mixed-seed1", three_with_working)
     for number in 1..=3 {
       page = saved("out/9x9x9-mixed-seed1-working-{number}.svg")
       expect groups(page, "level").flat_map(level => words(level))
@@ -250,6 +278,18 @@ test "a mixed set's working has each page's levels in order" with scenarios {
     }
   })
 }
+
+// In puzzle 1, two 1s meet on the gap at the front right.
+test "the working's heading promises no cross where two 1s meet" with scenarios {
+  with_tool(() => {
+    expect run_command("out --seed 6 --working") == listed("4x3x4-seed6", "sheet-1 key-1 working-1")
+    expect saved("out/4x3x4-seed6-working-1.svg").contains(
+      ">Where equal numbers above 1 meet, one shared column (a ring) can do for both, but not on a gap (a cross).<"
+    )
+  })
+}
+
+// ## The same corner for both piles
 
 test "--same-corner draws seed 7's four puzzles from one corner each" with scenarios {
   with_tool(() => {
@@ -269,30 +309,23 @@ test "--same-corner draws seed 7's four puzzles from one corner each" with scena
 }
 
 test "same corner comes after the level, in each page's name and at its foot" with scenarios {
-  recipe = Recipe { width: 4, depth: 3, height: 4, seed: 8, grade: :hard, same_corner: true }
-  set = sets.make_set(recipe, 5)
-  stem = "4x3x4-hard-same-corner-seed8"
-  with_tool(() => {
-    expect run_command("out --same-corner --level hard --seed 8 -n 5")
-      == listed(stem, "sheet-1 key-1 sheet-2 key-2")
-    for (number, from, to) in [(1, 0, 4), (2, 4, 5)] {
-      footer = "Size 4x3x4 · level hard · same corner · seed 8 · page {number}"
-      views = set[from..to].map(puzzle => puzzle.views)
-      expect saved("out/{stem}-sheet-{number}.svg") == sheet.page(views, from + 1, footer)
-      expect saved("out/{stem}-key-{number}.svg") == key.page(set[from..to], from + 1, footer)
-    }
-  })
+  expect_pages(
+    "--same-corner --level hard --seed 8 -n 5",
+    make_set(Recipe { ..seed_seven, seed: 8, grade: :hard, same_corner: true }, 5),
+    "4x3x4-hard-same-corner-seed8",
+    "Size 4x3x4 · level hard · same corner · seed 8",
+    two_pages,
+  )
 }
 
 test "a same-corner set can be mixed, and have its working" with scenarios {
-  recipe = Recipe { width: 4, depth: 3, height: 4, seed: 1, grade: :mixed, same_corner: true }
-  set = sets.make_set(recipe, 4)
-  with_tool(() => {
-    expect run_command("out --seed 1 --level mixed --working --same-corner")
-      == listed("4x3x4-mixed-same-corner-seed1", "sheet-1 key-1 working-1")
-    expect saved("out/4x3x4-mixed-same-corner-seed1-working-1.svg")
-      == working.page(set, 1, "Size 4x3x4 · level mixed · same corner · seed 1 · page 1")
-  })
+  expect_pages(
+    "--seed 1 --level mixed --working --same-corner",
+    make_set(Recipe { ..seed_seven, seed: 1, grade: :mixed, same_corner: true }, 4),
+    "4x3x4-mixed-same-corner-seed1",
+    "Size 4x3x4 · level mixed · same corner · seed 1",
+    "sheet-1 key-1 working-1",
+  )
 }
 
 test "the largest and smallest sizes have same-corner sets" with scenarios {
@@ -300,74 +333,55 @@ test "the largest and smallest sizes have same-corner sets" with scenarios {
     expect run_command("out --width 9 --depth 9 --height 9 --seed 42 -n 2 --same-corner")
       == listed("9x9x9-same-corner-seed42", "sheet-1 key-1")
     expect run_command("out {smallest_size} -n 5 --same-corner")
-      == listed("2x2x2-same-corner-seed1", "sheet-1 key-1 sheet-2 key-2")
+      == listed("2x2x2-same-corner-seed1", two_pages)
   })
 }
 
-test "a same-corner set that runs out says so, and nothing is saved" with scenarios {
-  (options, stem, found, advice) = each(
-    ("-n 6", "2x2x2", "5 different puzzles", "a larger"),
-    ("-n 2 --level easy", "2x2x2-easy", "1 easy puzzle", "another"),
-  )
+// ## Running out
+
+// Expects the command to say what it found and to save nothing.
+fn expect_to_run_out(options: Str, message: Str) {
   with_tool(() => {
-    expect run_command("out {smallest_size} {options} --same-corner") == CommandResult {
-      exit_code: 2,
-      stderr: "crates: found only {found} of this size with --same-corner; ask for fewer, or {advice} size\n",
-    }
-
-    expect read_file("out/{stem}-same-corner-seed1-sheet-1.svg") is none
+    expect run_command("out {options}")
+      == CommandResult { exit_code: 2, stderr: "crates: found {message}\n" }
+    expect saved_pages().is_empty()
   })
 }
 
-test "--same-corner is in the help, and takes no value" with scenarios {
-  with_tool(() => {
-    expect run_command("--help").stdout.contains("--same-corner  draw each puzzle's two piles")
-
-    refusal = run_command("out --seed 7 --same-corner=left")
-    expect refusal.exit_code == 2 and refusal.stdout == ""
-    expect refusal.stderr.contains("--same-corner")
-  })
-}
-
-const low_size = "--width 4 --depth 4 --height 2"
-
-test "a 4 by 4 floor has hard puzzles 2 high, though they're rare" with scenarios {
-  set_time_limit(120s)
-  (options, stem, pages) = each(
-    ("--level hard --seed 13", "hard-seed13", "sheet-1 key-1"),
+test "a set that runs out says how many it found, and names any level and option" with scenarios {
+  (options, message) = each(
+    ("-n 6", "only 5 different puzzles of this size; ask for fewer, or a larger size"),
+    ("-n 4 --level mixed", "no hard puzzles of this size; ask for another level or size"),
+    ("-n 2 --level easy", "only 1 easy puzzle of this size; ask for fewer, or another size"),
     (
-      "--level hard --seed 4 -n 12 --same-corner",
-      "hard-same-corner-seed4",
-      "sheet-1 key-1 sheet-2 key-2 sheet-3 key-3",
+      "-n 5 --level medium",
+      "only 4 different medium puzzles of this size; ask for fewer, or another size",
     ),
-    ("--level mixed --seed 13 -n 12 --working", "mixed-seed13", three_pages),
+    (
+      "-n 6 --same-corner",
+      "only 5 different puzzles of this size with --same-corner; ask for fewer, or a larger size",
+    ),
+    (
+      "-n 2 --level easy --same-corner",
+      "only 1 easy puzzle of this size with --same-corner; ask for fewer, or another size",
+    ),
   )
-  with_tool(() => {
-    expect run_command("out {low_size} {options}") == listed("4x4x2-{stem}", pages)
-  })
+  expect_to_run_out("{smallest_size} {options}", message)
 }
 
-test "the key says so where two counts stand over the same picture" with scenarios {
-  (options, stem, puzzle_number) = each(
-    ("--seed 11 --same-corner", "4x3x4-same-corner-seed11", 3),
-    ("--seed 113", "4x3x4-seed113", 1),
+test "where a level has no puzzles, it doesn't advise asking for fewer" with scenarios {
+  (option, condition) = each(("", ""), (" --same-corner", " with --same-corner"))
+  expect_to_run_out(
+    "--width 3 --depth 3 --height 2 --level hard --seed 1{option}",
+    "no hard puzzles of this size{condition}; ask for another level or size",
   )
-  with_tool(() => {
-    expect run_command("out {options}") == listed(stem, "sheet-1 key-1")
-    for at, band in bands(saved("out/{stem}-key-1.svg")) {
-      expect band.count(">Added crates hidden: compare the plans<") == Int(at + 1 == puzzle_number)
-    }
-  })
 }
 
-// In puzzle 1, two 1s meet on the gap at the front right.
-test "the working's heading promises no cross where two 1s meet" with scenarios {
-  with_tool(() => {
-    expect run_command("out --seed 6 --working") == listed("4x3x4-seed6", "sheet-1 key-1 working-1")
-    expect saved("out/4x3x4-seed6-working-1.svg").contains(
-      ">Where equal numbers above 1 meet, one shared column (a ring) can do for both, but not on a gap (a cross).<"
-    )
-  })
+test "3 by 3 and 2 high has 207 easy puzzles, since none covers the whole floor" with scenarios {
+  expect_to_run_out(
+    "--width 3 --depth 3 --height 2 --level easy --seed 5 -n 208",
+    "only 207 different easy puzzles of this size; ask for fewer, or another size",
+  )
 }
 
 test "whatever runs out, the count reads as English, and the advice works" with scenarios {
@@ -392,15 +406,5 @@ test "whatever runs out, the count reads as English, and the advice works" with 
       expect message.contains("another level")
       expect run_command("out {size} --level easy -n 1").exit_code == 0
     }
-  })
-}
-
-test "3 by 3 and 2 high has 207 easy puzzles, since none covers the whole floor" with scenarios {
-  with_tool(() => {
-    expect run_command("out --width 3 --depth 3 --height 2 --level easy --seed 5 -n 208")
-      == CommandResult {
-        exit_code: 2,
-        stderr: "crates: found only 207 different easy puzzles of this size; ask for fewer, or another size\n",
-      }
   })
 }
