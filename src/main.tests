@@ -101,7 +101,26 @@ test "without a seed, each run makes a new set" with scenarios {
   })
 }
 
-// ## Options that are refused
+// ## Reading the options
+
+test "options may come before the folder or after it, and a seed may be any u64" with scenarios {
+  seed = "18446744073709551615"
+  with_tool(() => {
+    expect run_command("--seed {seed} --count=1 sets/week-2 --width 2 --depth 9 --height 3")
+      == listed("2x9x3-seed{seed}", "sheet-1 key-1")
+    expect bands(saved("sets/week-2/2x9x3-seed{seed}-key-1.svg")).size == 1
+  })
+}
+
+test "a refusal says what's wanted, and nothing is saved" with scenarios {
+  (command, wanted) =
+    each(("out --width 10 --seed 1", "--width must be 2 to 9"), ("--seed 7", "FOLDER"))
+  with_tool(() => {
+    refusal = run_command(command)
+    expect refusal.exit_code == 2 and refusal.stdout == "" and refusal.stderr.contains(wanted)
+    expect saved_pages().is_empty()
+  })
+}
 
 test "a number out of range is refused" with scenarios {
   option = each(
@@ -156,6 +175,17 @@ test "a page of the same name is replaced, and other files are left alone" with 
   })
 }
 
+test "a stale page is replaced in a folder that no run has used" with scenarios {
+  with_tool(() => {
+    write_file("out/4x3x4-seed0-key-1.svg", "stale\n")
+    write_file("out/marks.txt", "mine\n")
+
+    expect run_command("out --seed 0 -n 1") == listed("4x3x4-seed0", "sheet-1 key-1")
+    expect bands(saved("out/4x3x4-seed0-key-1.svg")).size == 1
+    expect saved("out/marks.txt") == "mine\n"
+  })
+}
+
 test "a shorter run replaces the pages that it lists, and leaves the rest" with scenarios {
   with_tool(() => {
     names = run_command("long --seed 7 -n 8 --working").stdout.lines().map(name => "{name}")
@@ -168,9 +198,11 @@ test "a shorter run replaces the pages that it lists, and leaves the rest" with 
 }
 
 test "a folder that can't be made is reported" with scenarios {
+  seed = each("", " --seed 7")
   with_tool(() => {
-    failure = run_command("notes.txt")
-    expect failure.exit_code == 1 and failure.stderr.starts_with("crates: \"notes.txt\": ")
+    failure = run_command("notes.txt" + seed)
+    expect failure.exit_code == 1 and failure.stdout == ""
+    expect failure.stderr.starts_with("crates: \"notes.txt\": ")
     expect saved("notes.txt") == "mine"
   })
 }
@@ -178,13 +210,14 @@ test "a folder that can't be made is reported" with scenarios {
 test "if a page can't be saved, it stops there, and lists only those before it" with scenarios {
   with_tool(() => {
     // This makes a folder that has the name of the first key.
-    expect run_command("out/4x3x4-seed7-key-1.svg --seed 1").exit_code == 0
+    write_file("out/4x3x4-seed7-key-1.svg/marks.txt", "mine\n")
 
     failure = run_command("out --seed 7 --count 5")
     expect failure.exit_code == 1 and failure.stdout == "4x3x4-seed7-sheet-1.svg\n"
     expect failure.stderr.starts_with("crates: \"out/4x3x4-seed7-key-1.svg\": ")
     expect groups(saved("out/4x3x4-seed7-sheet-1.svg"), "view").size == 4 * 3
-    expect read_file("out/4x3x4-seed7-sheet-2.svg") is none
+    expect saved_pages() == ["out/4x3x4-seed7-sheet-1.svg"]
+    expect saved("out/4x3x4-seed7-key-1.svg/marks.txt") == "mine\n"
   })
 }
 
@@ -381,6 +414,14 @@ test "3 by 3 and 2 high has 207 easy puzzles, since none covers the whole floor"
   expect_to_run_out(
     "--width 3 --depth 3 --height 2 --level easy --seed 5 -n 208",
     "only 207 different easy puzzles of this size; ask for fewer, or another size",
+  )
+}
+
+test "past twelve, it may give up even at a size that's sure of twelve" with scenarios {
+  set_time_limit(120s)
+  expect_to_run_out(
+    "--width 4 --depth 4 --height 2 --level hard --seed 4 -n 13",
+    "only 12 different hard puzzles of this size; ask for fewer, or another size",
   )
 }
 
