@@ -1,16 +1,12 @@
 #!/bin/sh
-# A seed's pages are byte for byte those that a tutor already has, apart from the key's words about
-# hidden crates, and the "above 1" in the working's heading.
+# A seed's pages are byte for byte those that a tutor already has.
 set -eu
 
 # Takes a width, a depth, a height, a seed and a count, and the digest of the pages as listed. Any
 # other options come last.
 expect_pages() {
   "$PROGRAM" set --width "$1" --depth "$2" --height "$3" --seed "$4" --count "$5" ${7-} > listed
-  (cd set && cat $(cat ../listed)) \
-    | sed '/^<text [^>]*>Added crates hidden: compare the plans<\/text>$/d' \
-    | sed 's/>Where equal numbers above 1 meet,/>Where equal numbers meet,/' \
-    | sha256sum | tee digest
+  (cd set && cat $(cat ../listed)) | sha256sum | tee digest
   grep -q "^$6 " digest
 }
 
@@ -20,11 +16,11 @@ expect_pages 2 2 2 1 5 7f8f68611a09b4eef08a537e39ce848e6ad419a2cd6d7e2221778cda9
 expect_pages 3 7 5 42 4 4ae4383ca66db6cff9703c709ab4243a253b1014d12698fefd1cbbf75d3f0cad
 expect_pages 4 3 4 8 12 64d5a24d17f518fb9dc32c0137b45870c9570bb51f2f7b18a0669a2eb57ff8c1 \
   "--level hard"
-expect_pages 6 5 7 1 9 bd02f3cb4ba9d454080f158422147e41e69497b8aa39a4dafb6256dabbfe27f7 \
+expect_pages 6 5 7 1 9 9ce8276ab9c56f0bed95fc8d4eca0497abbb70e88ba7f4d45ac4a21d9fb2365b \
   "--level mixed --working"
-expect_pages 4 3 4 11 12 55b60a28c8cc58caf914c23d07f75206e1742fe915682ad6d3b9c4a158d19956 \
+expect_pages 4 3 4 11 12 8da7d5de9d8f3c261a96a6f8a1f18cf531eb4181da2b020241e0b49d51c64945 \
   --same-corner
 expect_pages 4 4 2 4 3 6df6a178a5e2a193cb14a8e68499b2417dc0e665b0097e5e1b0e9bc5d5eb363d \
   "--level hard"
-expect_pages 5 4 2 1 16 4caa88c3e140d1ad2f285d43ee79973b7acbdf4d484b473f90c090261d00998f \
+expect_pages 5 4 2 1 16 cbbf781276a895760f330042c6fe953d15e7927f478a8812bac7c6c7f60d7b10 \
   "--level mixed --same-corner --working"
