@@ -5,7 +5,7 @@ import ./sets { Recipe, make_set }
 
 fn written(puzzle: Puzzle) -> List<Text> { Sums(puzzle).lines().map(line => line.words) }
 
-test "the ticket's example, which is puzzle 11 of seed 7" {
+test "a hard puzzle, number 11 of seed 7, has every kind of line" {
   expect written(make_set(Recipe { width: 4, depth: 3, height: 4, seed: 7 }, 11)[10]) == [
     "Bottom layer: 10",
     "Height 4: 1 front + 2 side − 1 shared = 2, adding 2 × 3 = 6",
@@ -27,7 +27,7 @@ test "a height in neither view has no line, and nor have the gaps unless they ma
   ]
 }
 
-// Writes the sums from the ticket's words, and ends them at the counts of the key's piles.
+// Writes the sums from the rules in NOTES.md, and ends them at the counts of the key's piles.
 fn expect_right_sums(puzzle: Puzzle) {
   views = puzzle.views
   bottom = views.top.flat_map(row => row).count(is_covered => is_covered)

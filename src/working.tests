@@ -46,7 +46,7 @@ fn read_crosses(band: Str) -> List<(Int, Int)> {
   })
 }
 
-test "the ticket's example, which is puzzle 11 of seed 7" {
+test "a hard puzzle, number 11 of seed 7, has its level, plan, ring, cross and sums" {
   set = make_set(Recipe { width: 4, depth: 3, height: 4, seed: 7 }, 11)
   printed = bands(page(set[8..], 9, ""))[2]
   expect all_words(printed)[..2] == ["11", "Hard"]
@@ -163,9 +163,8 @@ test "the longest sums and the largest plan stay in their band" {
 
 // Returns the least number that the heading promises a mark for, where two of it meet.
 fn least_marked(printed: Str) -> Int {
-  rule = printed.cut_text(">Where equal numbers ").1 else panic("the heading explains the marks")
-  if rule.starts_with("meet") { return 1 }
-  (rule.trim_prefix("above ").cut(' ').0.to_int() else panic("{rule} has no number")) + 1
+  rule = printed.cut_text(">Where equal numbers above ").1 else panic("the heading has no rule")
+  (rule.cut(' ').0.to_int() else panic("{rule} has no number")) + 1
 }
 
 test "a student who follows the heading puts the marks where the plan has them" (recipe: Recipe) {
