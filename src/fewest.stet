@@ -159,6 +159,7 @@ fn stack_peaks(views: Views, partners: Partners) -> Pile {
     invariant is_inside(views, heights)
     invariant total(heights) <= stacked(views, partners, views.floor.depth, file)
 
+    // The shared columns were stacked with the rows, and stay as they are.
     invariant has_shared_columns(views, partners, heights)
 
     // Columns only grow here, so each row keeps its peak.

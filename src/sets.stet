@@ -93,6 +93,8 @@ pub fn make_set(recipe: Recipe, count: Int) -> List<Puzzle> {
   var rng = random.new(recipe.seed), set = List<Puzzle>(), seen = Set<Views>()
   while set.size < count {
     invariant every puzzle in set { is_as_asked(puzzle, recipe) and seen.has(puzzle.views) }
+
+    // `seen` has the whole set's views, so a puzzle that isn't in it is new.
     invariant all_differ(set)
 
     level = recipe.grade?.level_at(set.size)

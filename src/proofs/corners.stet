@@ -39,8 +39,6 @@ proof fn halves_decide(pile: Pile, row: Int, file: Int) {
   } by {
     point_follows_half(pile, row, file, x, y)
   }
-
-  point_follows_half(pile, row, file, 1, 1)
 }
 
 // A ray leaves the top by its front edge if it starts in the left half, and otherwise by its right.
