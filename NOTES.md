@@ -50,6 +50,8 @@
   under 4.
 - Several piles may have the fewest crates, and the key shows one of them.
 - A drawing's caption says how many tops it hides, and only tops in full view show their height.
+  Those digits shrink with the crates, to under 4 points at the largest size, but the floor plan's
+  stay at about 7 or more.
 - A page of working gives each puzzle's level and its "fewest" floor plan, with a ring for each
   share and a cross on each uncovered crossing. The marks need no color, and nothing overlaps at any
   size.

@@ -27,7 +27,7 @@ Name a folder, and add any of these options. `tmp/crates --help` gives their ran
   Without it, each run makes a new set.
 - `--level` asks for `easy`, `medium` or `hard` puzzles. With `mixed`, each page goes easy, medium,
   medium, hard. On a hard one, a student who ignores the top view's gaps gets too few.
-- `--working` adds a page after each key that shows how to reach its answers.
+- `--working` adds a page after each key that shows how to reach its answers, and changes no other.
 - `--same-corner` draws each puzzle's two piles from one corner. It passes over some puzzles to do
   so, and so **its key may not answer a plain set's sheets**, even with the same seed.
 
@@ -50,9 +50,10 @@ The proofs cover what the command works out, for every pile and size. `stet prov
 - A puzzle is picked for the words "Added crates hidden" exactly when its piles have one corner, and
   none of the crates that the larger pile adds can be seen from there.
 - A set has as many puzzles as you asked for, each of the size and level that you asked for, and no
-  two have the same views. Where you can count on twelve, it never gives up on twelve or fewer.
+  two have the same views. On a floor of 8 squares or more, each has a gap in its top view.
+- Where you can count on twelve puzzles, the search never gives up on a set of twelve or fewer.
 - The working's sums come to the fewest and the most, and a puzzle is hard exactly when ignoring the
-  gaps gives too few.
+  gaps gives too few. The right squares are chosen for its rings and crosses.
 
 Two more rules hold by construction. No crate floats, since a pile is nothing but its columns'
 heights. The code that draws the sheet is given only the views, and the limits in package.stet keep
